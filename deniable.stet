@@ -3,7 +3,13 @@
 pub module
 
 import ./survey/mechanism
+import ./survey/question
 
 pub type Ratio = mechanism.Ratio
 pub type Scheme = mechanism.Scheme
 pub type Reply = mechanism.Reply
+
+pub type Question = question.Question
+pub type Kind = question.Kind
+pub type Answer = question.Answer
+pub type QuestionError = question.QuestionError

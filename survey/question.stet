@@ -1,0 +1,94 @@
+// A question's settings, which the respondents and the collector have to share.
+
+import codec
+import json { Json }
+import sha256
+import ./mechanism { Mechanism, Ratio, Scheme, Truth, bytes_per_ticket }
+
+// What can be answered.
+pub type Kind = single_choice(List<Text>)
+
+// A person's true answer.
+pub type Answer = choice(Text)
+
+// Everything that a user says about a question.
+data Declaration is Json { name: Text, kind: Kind, ratio: Ratio }
+
+pub type Question {
+  pub readonly name: Text,
+  pub readonly kind: Kind,
+  pub readonly ratio: Ratio,
+  // A hash of the other fields. A report carries it, to show what settings it was made under.
+  pub readonly fingerprint: Text,
+}
+  claim @kind is :single_choice(options) and options.size >= 2
+
+pub Question is Equal
+
+pub type QuestionError = too_few_options | repeated_option(Text)
+
+pub QuestionError is Shown {
+  fn text(self) -> Text {
+    match self {
+      :too_few_options => "a question needs at least two options"
+      :repeated_option(option) => "the option \"{option}\" is listed twice"
+    }
+  }
+}
+
+// Declares a question whose answer is exactly one of the options.
+pub fn Question.single_choice(name: Str, options: [Str], ratio: Ratio) -> Question
+    fails QuestionError {
+  Question.declared(Declaration { name, kind: :single_choice(owned(options)), ratio })
+}
+
+fn owned(options: [Str]) -> List<Text> { options.map(option => Text(option)) }
+
+fn Question.declared(take declaration: Declaration) -> Question {
+  match declaration.kind {
+    :single_choice(options) => check_options(options)
+  }
+
+  fingerprint = fingerprint_of(declaration)
+  Declaration { name, kind, ratio } = take declaration
+  Question { name, kind, ratio, fingerprint }
+}
+
+fn check_options(options: [Text]) {
+  if options.size < 2 { fail QuestionError.too_few_options }
+
+  var seen = Set<Str>()
+  for option in options {
+    if seen.has(option) { fail QuestionError.repeated_option(option) }
+    seen.add(option)
+  }
+}
+
+// If a release ever changes a scheme, or which one is chosen, it has to change this prefix too, so
+// that older reports are refused and not misread.
+const fingerprint_prefix = "deniable 1 "
+
+fn fingerprint_of(declaration: Declaration) -> Text {
+  codec.hex(sha256.sha256(fingerprint_prefix + json.encode(declaration)))
+}
+
+internal fn Question.mechanism(self) -> Mechanism {
+  match @kind {
+    :single_choice(options) => Mechanism.for_single_choice(options.size, @ratio)
+  }
+}
+
+// The scheme that was chosen for this question.
+pub fn Question.scheme(self) -> Scheme { @mechanism().scheme }
+
+// How many random bytes a new report takes. It doesn't depend on the answer.
+pub fn Question.random_bytes_needed(self) -> Int {
+  @mechanism().tickets_needed() * bytes_per_ticket
+}
+
+// Returns none if the question doesn't allow this answer.
+internal fn Question.truth_of(self, answer: Answer) -> Truth? {
+  match (@kind, answer) {
+    (:single_choice(options), :choice(chosen)) => :choice(try options.find(chosen))
+  }
+}

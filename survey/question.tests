@@ -1,0 +1,33 @@
+test "a question needs two or more different options" {
+  expect Question.single_choice("q", [], 3) fails :too_few_options
+  expect Question.single_choice("q", ["a"], 3) fails :too_few_options
+  expect Question.single_choice("q", ["a", "b", "a"], 3) fails :repeated_option("a")
+}
+
+test "a longer list of options gets another scheme, which takes more random bytes" {
+  short = Question.single_choice("q", ["a", "b"], 1.5)
+  long = Question.single_choice("q", ["a", "b", "c", "d", "e", "f", "g"], 1.5)
+  expect (short.scheme(), short.random_bytes_needed()) == (:direct, 8)
+  expect (long.scheme(), long.random_bytes_needed()) == (:unary, 56)
+}
+
+test "every setting changes the fingerprint" {
+  questions = [
+    Question.single_choice("q", ["a", "b"], 3),
+    Question.single_choice("r", ["a", "b"], 3),
+    Question.single_choice("q", ["b", "a"], 3),
+    Question.single_choice("q", ["a", "b"], 3.001),
+    Question.single_choice("q", ["a", "b", "c"], 3),
+    Question.single_choice("q", ["a", "bc"], 3),
+    Question.single_choice("q", ["ab", "c"], 3),
+    Question.single_choice("q", ["a", `b","c`], 3),
+  ]
+
+  expect Set.of(questions.map(question => question.fingerprint)).size == questions.size
+}
+
+// Devices keep their reports by fingerprint, so a change here would make all of them forget.
+test "a fingerprint stays the same from one release to the next" {
+  expect Question.single_choice("q", ["a", "b"], 3).fingerprint
+    == "24a7be21101c49546052f721ee3d6d4e57b44e3a005e1c1b860b7e81cb6a9fe0"
+}
