@@ -4,6 +4,8 @@ pub module
 
 import ./survey/mechanism
 import ./survey/question
+import ./survey/report
+import ./survey/respondent
 
 pub type Ratio = mechanism.Ratio
 pub type Scheme = mechanism.Scheme
@@ -13,3 +15,7 @@ pub type Question = question.Question
 pub type Kind = question.Kind
 pub type Answer = question.Answer
 pub type QuestionError = question.QuestionError
+
+pub type Respondent = respondent.Respondent
+pub type AnswerError = respondent.AnswerError
+pub type Report = report.Report

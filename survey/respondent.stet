@@ -1,0 +1,46 @@
+// The side that runs on a respondent's device.
+
+import ./mechanism { Reply, Truth, tickets_from }
+import ./question { Answer, Question }
+import ./report { Report }
+
+// One person's memory of what they've reported. Without it, a collector could ask again and again,
+// and average the noise away. It holds their true answers, so it must stay on their device.
+pub type Respondent { replies: Map<Asked, Reply> }
+
+// Earlier answers are kept too, so that switching back and forth doesn't give out more reports.
+data Asked { fingerprint: Text, truth: Truth }
+
+// These leave out the answer, since a failure may end up in a log.
+pub type AnswerError = not_allowed | too_few_random_bytes(needed: Int)
+
+pub AnswerError is Shown {
+  fn text(self) -> Text {
+    match self {
+      :not_allowed => "the question doesn't allow that answer"
+      :too_few_random_bytes(needed) => "a report for this question needs {needed} random bytes"
+    }
+  }
+}
+
+pub fn Respondent.new() -> Respondent { Respondent { replies: Map() } }
+
+// Returns the report to send for a true answer. If this person has given that answer to the
+// question before, it's the same report as then.
+//
+// `random` has to be fresh, secret bytes, as from `Random.bytes(question.random_bytes_needed())`.
+// Anyone who knows or can guess them can undo the randomizing.
+pub fn Respondent.report(edit self, question: Question, answer: Answer, random: [u8]) -> Report
+    fails AnswerError {
+  truth = question.truth_of(answer) else fail :not_allowed
+  asked = Asked { fingerprint: question.fingerprint, truth }
+  if @replies.get(asked) is some(reply) { return Report { fingerprint: asked.fingerprint, reply } }
+
+  needed = question.random_bytes_needed()
+  if random.size < needed { fail :too_few_random_bytes(needed) }
+
+  mechanism = question.mechanism()
+  reply = mechanism.reply(truth, tickets_from(random, mechanism.tickets_needed()))
+  @replies[asked] = reply
+  Report { fingerprint: question.fingerprint, reply }
+}

@@ -1,0 +1,60 @@
+import random
+import ./helpers { first_report, single_choice }
+
+type Pick = Int where 0 <= it < 3
+
+test "an answer always gets its first report, whatever came between" (
+  asks: List<(Pick, Pick)>,
+  seed: u32,
+) {
+  questions = [single_choice(3), single_choice(3, 2), single_choice(40)]
+  var respondent = Respondent.new(), rng = random.new(seed), firsts = Map<(Int, Int), Report>()
+  for (which, option) in asks {
+    question = questions[which]
+    bytes = rng.bytes(question.random_bytes_needed())
+    var stranger = Respondent.new()
+    fresh = stranger.report(question, :choice("{option}"), bytes)
+    expect respondent.report(question, :choice("{option}"), bytes)
+      == firsts.get_or_insert((which, option), fresh)
+  }
+}
+
+test "an answer that isn't an option is refused, and isn't remembered" {
+  var respondent = Respondent.new()
+  expect respondent.report(single_choice(2), :choice("2"), [0; 8]) fails :not_allowed
+  expect respondent.replies.is_empty()
+}
+
+test "only a new report needs random bytes" {
+  var respondent = Respondent.new()
+  question = single_choice(2)
+  expect respondent.report(question, :choice("1"), [0; 7]) fails :too_few_random_bytes(8)
+  report = respondent.report(question, :choice("1"), [0; 8])
+  expect respondent.report(question, :choice("1"), []) == report
+}
+
+// Counts how often each reply comes up among many people who give the same answer.
+fn reply_counts(question: Question, answer: Answer, edit rng: random.Rng) -> Map<Reply, Int> {
+  var counts = Map<Reply, Int>()
+  for _ in 0..100_000 {
+    counts.increment(first_report(question, answer, edit rng).reply)
+  }
+
+  counts
+}
+
+// The margin allows for the noise in the counts.
+fn expect_ratio_is_reached_but_not_passed(question: Question, a: Answer, b: Answer) {
+  var rng = random.new(1), largest = 0.0
+  under_b = reply_counts(question, b, edit rng)
+  for reply, count in reply_counts(question, a, edit rng) {
+    largest = max(largest, F64(count) / F64(under_b.get(reply) else 0))
+  }
+
+  expect 0.97 < largest / F64(question.ratio) < 1.2
+}
+
+test "a single choice is as deniable as declared, and no noisier" {
+  question = single_choice(each(2, 5, 7), 1.5)
+  expect_ratio_is_reached_but_not_passed(question, :choice("0"), :choice("1"))
+}
