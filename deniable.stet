@@ -6,6 +6,7 @@ import ./survey/mechanism
 import ./survey/question
 import ./survey/report
 import ./survey/respondent
+import ./survey/tally
 
 pub type Ratio = mechanism.Ratio
 pub type Scheme = mechanism.Scheme
@@ -19,3 +20,6 @@ pub type QuestionError = question.QuestionError
 pub type Respondent = respondent.Respondent
 pub type AnswerError = respondent.AnswerError
 pub type Report = report.Report
+
+pub type Tally = tally.Tally
+pub type TallyError = tally.TallyError

@@ -81,3 +81,19 @@ internal fn tickets_from(random: [u8], count: Size) -> List<Ticket> {
 
   List.filled_by(count, at => Int(random.load_le64(at * bytes_per_ticket) >> 2))
 }
+
+// Whether the reply is one that this mechanism could give.
+internal fn Mechanism.could_give(self, reply: Reply) -> Bool {
+  match reply {
+    :direct(option) => @scheme is :direct and option < @options
+    :unary(flags) => @scheme is :unary and flags.size == @options
+  }
+}
+
+// Whether the reply says yes to an option.
+internal fn Reply.says(self, option: Size) -> Bool {
+  match self {
+    :direct(named) => named == option
+    :unary(flags) => flags[option]
+  }
+}

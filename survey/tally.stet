@@ -1,0 +1,61 @@
+// The side that collects reports. A tally holds only whole numbers, so merging loses nothing.
+
+import ./question { Question }
+import ./report { Report }
+
+// The reports so far for one question. Its size doesn't grow with their number.
+pub type Tally {
+  pub readonly question: Question,
+  // How many reports it holds.
+  pub readonly reports: Int,
+  // One for each option.
+  internal readonly counts: List<Count>,
+}
+  claim @reports >= 0 and @counts.size == @question.mechanism().options
+  claim every count in @counts {
+    count.yes >= 0 and count.no >= 0 and count.yes + count.no == @reports
+  }
+
+pub Tally is Equal
+
+// How many reports said yes to an option, and how many said no.
+internal data Count { yes: Int, no: Int }
+
+pub type TallyError = different_settings | malformed_report | too_many_reports
+
+pub TallyError is Shown {
+  fn text(self) -> Text {
+    match self {
+      :different_settings => "it was made under other settings than this tally's"
+      :malformed_report => "no respondent could have made that report for this question"
+      :too_many_reports => "the number of reports wouldn't fit in an Int"
+    }
+  }
+}
+
+pub fn Tally.new(take question: Question) -> Tally {
+  counts = List.filled(question.mechanism().options, Count { yes: 0, no: 0 })
+  Tally { question, reports: 0, counts }
+}
+
+// Counts one report. One that's refused changes nothing.
+pub fn Tally.add(edit self, report: Report) fails TallyError {
+  if report.fingerprint != @question.fingerprint { fail :different_settings }
+  if not @question.mechanism().could_give(report.reply) { fail :malformed_report }
+
+  @reports = @reports.checked_add(1) else fail :too_many_reports
+  for option, edit count in @counts {
+    if report.reply.says(option) { count.yes += 1 } else { count.no += 1 }
+  }
+}
+
+// Counts all of another tally's reports. A tally that's refused changes nothing.
+pub fn Tally.merge(edit self, other: Tally) fails TallyError {
+  if other.question != @question { fail :different_settings }
+
+  @reports = @reports.checked_add(other.reports) else fail :too_many_reports
+  for option, edit count in @counts {
+    count.yes += other.counts[option].yes
+    count.no += other.counts[option].no
+  }
+}

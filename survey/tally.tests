@@ -1,0 +1,95 @@
+import random
+import ./helpers { first_report, single_choice }
+import ./mechanism { Reply }
+import ./question { Answer }
+
+fn tally_of(question: Question, replies: [Reply]) -> Tally {
+  var tally = Tally.new(question)
+  for reply in replies {
+    tally.add(Report { fingerprint: question.fingerprint, reply })
+  }
+
+  tally
+}
+
+test "a tally counts what each report says of each option" {
+  direct = tally_of(single_choice(3), [:direct(0), :direct(2), :direct(2)])
+  expect direct.reports == 3
+  expect direct.counts.map(count => (count.yes, count.no)) == [(1, 2), (0, 3), (2, 1)]
+
+  unary = tally_of(single_choice(6, 1.1), [:unary([true, false, false, false, true, true])])
+  expect unary.counts.map(count => count.yes) == [1, 0, 0, 0, 1, 1]
+}
+
+type Site = Int where 0 <= it < 3
+
+fn expect_exact_merge(question: Question, answer: Answer, sites: [Site], seed: u32) {
+  var rng = random.new(seed)
+  var whole = Tally.new(question)
+  var parts = List.filled(3, Tally.new(question))
+  for site in sites {
+    report = first_report(question, answer, edit rng)
+    whole.add(report)
+    parts[site].add(report)
+  }
+
+  rng.shuffle(edit parts)
+  var merged = Tally.new(question)
+  for site_tally in parts { merged.merge(site_tally) }
+  expect merged == whole and merged.reports == sites.size
+}
+
+test "tallies merge exactly, in any order" (sites: List<Site>, seed: u32) {
+  expect_exact_merge(single_choice(3), :choice("1"), sites, seed)
+  expect_exact_merge(single_choice(12), :choice("1"), sites, seed)
+}
+
+test "reports and tallies made under other settings are refused" {
+  question = Question.single_choice("q", ["a", "b"], 3)
+  other = each(
+    Question.single_choice("r", ["a", "b"], 3),
+    Question.single_choice("q", ["b", "a"], 3),
+    Question.single_choice("q", ["a", "b"], 3.001),
+  )
+
+  var tally = tally_of(question, [:direct(0)])
+  expect tally.add(Report {
+    fingerprint: other.fingerprint,
+    reply: :direct(0),
+  }) fails :different_settings
+
+  expect tally.merge(tally_of(other, [:direct(0)])) fails :different_settings
+  expect tally == tally_of(question, [:direct(0)])
+}
+
+fn expect_malformed(question: Question, reply: Reply) {
+  var tally = Tally.new(question)
+  expect tally.add(Report { fingerprint: question.fingerprint, reply }) fails :malformed_report
+  expect tally == Tally.new(question)
+}
+
+test "a report that no respondent could have made is refused" {
+  expect_malformed(single_choice(2), :direct(2))
+  expect_malformed(single_choice(2), :unary([true, true]))
+  expect_malformed(single_choice(12), :direct(0))
+  expect_malformed(single_choice(12), :unary(List.filled(each(0, 11, 13), true)))
+}
+
+test "a tally refuses what it couldn't count exactly" {
+  question = single_choice(2)
+  most = Int.max_value()
+  full = Tally {
+    question,
+    reports: most,
+    counts: [Count { yes: most, no: 0 }, Count { yes: 0, no: most }],
+  }
+
+  var tally = copy full
+  expect tally.add(Report {
+    fingerprint: question.fingerprint,
+    reply: :direct(0),
+  }) fails :too_many_reports
+
+  expect tally.merge(tally_of(question, [:direct(1)])) fails :too_many_reports
+  expect tally == full
+}
