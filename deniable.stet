@@ -2,6 +2,8 @@
 
 pub module
 
+import ./survey/binomial
+import ./survey/estimate
 import ./survey/mechanism
 import ./survey/question
 import ./survey/report
@@ -23,3 +25,7 @@ pub type Report = report.Report
 
 pub type Tally = tally.Tally
 pub type TallyError = tally.TallyError
+
+pub type Confidence = binomial.Confidence
+pub type Estimate = estimate.Estimate
+pub type OptionEstimate = estimate.OptionEstimate

@@ -97,3 +97,16 @@ internal fn Reply.says(self, option: Size) -> Bool {
     :unary(flags) => flags[option]
   }
 }
+
+// How many tickets make a reply say yes to an option, when that's false and when it's true.
+internal data YesTickets { if_false: Int, if_true: Int }
+
+internal fn Mechanism.yes_tickets(self) -> YesTickets {
+  lie = @lie_tickets()
+  if_true = match @scheme {
+    :direct => ticket_count - (@options - 1) * lie
+    :unary => ticket_count / 2
+  }
+
+  YesTickets { if_false: lie, if_true }
+}

@@ -1,5 +1,7 @@
 // The side that collects reports. A tally holds only whole numbers, so merging loses nothing.
 
+import ./binomial { Confidence, z_score }
+import ./estimate { Count, OptionEstimate, true_share }
 import ./question { Question }
 import ./report { Report }
 
@@ -9,7 +11,7 @@ pub type Tally {
   // How many reports it holds.
   pub readonly reports: Int,
   // One for each option.
-  internal readonly counts: List<Count>,
+  counts: List<Count>,
 }
   claim @reports >= 0 and @counts.size == @question.mechanism().options
   claim every count in @counts {
@@ -17,9 +19,6 @@ pub type Tally {
   }
 
 pub Tally is Equal
-
-// How many reports said yes to an option, and how many said no.
-internal data Count { yes: Int, no: Int }
 
 pub type TallyError = different_settings | malformed_report | too_many_reports
 
@@ -58,4 +57,25 @@ pub fn Tally.merge(edit self, other: Tally) fails TallyError {
     count.yes += other.counts[option].yes
     count.no += other.counts[option].no
   }
+}
+
+// Estimates the share of people, from 0 to 1, who chose each option. The confidence is for each
+// range by itself.
+pub fn Tally.shares(self, confidence: Confidence = 0.95) -> List<OptionEstimate> {
+  @option_estimates(confidence, 1.0)
+}
+
+// Estimates how many people chose each option.
+pub fn Tally.totals(self, confidence: Confidence = 0.95) -> List<OptionEstimate> {
+  @option_estimates(confidence, F64(@reports))
+}
+
+fn Tally.option_estimates(self, confidence: Confidence, scale: F64) -> List<OptionEstimate> {
+  :single_choice(options) = @question.kind
+  yes_tickets = @question.mechanism().yes_tickets()
+  z = z_score(confidence)
+  List.filled_by(options.size, at => OptionEstimate {
+    option: options[at],
+    estimate: true_share(@counts[at], yes_tickets, z).map(share => share.stretched(0.0, scale)),
+  })
 }

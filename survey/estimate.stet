@@ -1,0 +1,55 @@
+// Works back from a tally's noisy counts to what people truly answered.
+
+import ./binomial { lower_limit, upper_limit }
+import ./mechanism { YesTickets, ticket_count }
+
+// An estimate about the people who reported, with its error range.
+pub data Estimate {
+  // The best guess that's possible, so a share is from 0 to 1.
+  value: F64,
+  low: F64,
+  high: F64,
+  // The guess before it's brought within what's possible. Noise can make a share negative, but its
+  // errors cancel out, so this is the one to add up or average.
+  unbiased: F64,
+}
+
+// The estimate is none if no report has said anything about the option.
+pub data OptionEstimate { option: Text, estimate: Estimate? }
+
+// How many reports said yes to an option, and how many said no.
+internal data Count { yes: Int, no: Int }
+
+// Estimates the share of people for whom a yes would have been the truth.
+internal fn true_share(count: Count, yes_tickets: YesTickets, z: F64) -> Estimate? {
+  if count.yes + count.no == 0 { return none }
+  trials = F64(count.yes + count.no)
+  observed = F64(count.yes) / trials
+
+  // The rates of yeses to expect if it's true of nobody, and if it's true of everybody.
+  least = F64(yes_tickets.if_false) / F64(ticket_count)
+  most = F64(yes_tickets.if_true) / F64(ticket_count)
+
+  // The range goes around a rate that's possible. That only widens it, and keeps a run of unlucky
+  // coins from shrinking it to a falsely certain "0 to 0".
+  rate = observed.clamp(least, most)
+  Estimate {
+    value: position(rate, least, most),
+    low: position(max(lower_limit(rate, trials, z), least), least, most),
+    high: position(min(upper_limit(rate, trials, z), most), least, most),
+    unbiased: position(observed, least, most),
+  }
+}
+
+// Returns 0 at `from` and 1 at `to`.
+fn position(x: F64, from: F64, to: F64) -> F64 { (x - from) / (to - from) }
+
+// Moves a share to a scale where 0 is `start` and 1 is `start + width`.
+internal fn Estimate.stretched(self, start: F64, width: F64) -> Estimate {
+  Estimate {
+    value: start + @value * width,
+    low: start + @low * width,
+    high: start + @high * width,
+    unbiased: start + @unbiased * width,
+  }
+}

@@ -1,0 +1,89 @@
+import random
+import ./binomial { Confidence }
+import ./helpers { first_report, single_choice }
+import ./mechanism { Ratio }
+import ./question { Answer, Question }
+import ./report { Report }
+import ./tally { Tally }
+
+fn yes_or_no_tally(yeses: Int, noes: Int, ratio: Ratio = 3) -> Tally {
+  var tally = Tally.new(single_choice(2, ratio))
+  for at in 0..yeses + noes {
+    reply = if at < yeses { 0 } else { 1 }
+    tally.add(Report { fingerprint: tally.question.fingerprint, reply: :direct(reply) })
+  }
+
+  tally
+}
+
+fn first(estimates: [OptionEstimate]) -> Estimate {
+  estimates[0].estimate else panic("the first option has reports")
+}
+
+test "when a quarter of the replies are false, 40% saying yes means that 30% meant it" {
+  tally = yes_or_no_tally(4000, 6000)
+  expect tally.shares().map(share => share.option) == ["0", "1"]
+
+  // The standard error is 2 × sqrt(0.4 × 0.6 / 10000), or 0.0098.
+  share = first(tally.shares())
+  expect share.value.is_near(0.3, 1e-9) and share.unbiased == share.value
+  expect 0.280 < share.low < 0.281 and 0.319 < share.high < 0.320
+  expect 0.325 < first(tally.shares(0.99)).high < 0.326
+
+  total = first(tally.totals())
+  expect total.value.round() == 3000.0 and 2800.0 < total.low < 2810.0
+}
+
+test "an empty tally has no estimates" {
+  expect yes_or_no_tally(0, 0).shares().map(share => share.estimate) == [none, none]
+}
+
+test "unlucky coins give neither a negative share nor a certain one" {
+  share = first(yes_or_no_tally(0, 100).shares())
+  expect share.unbiased == -0.5 and share.value == 0.0 and share.low == 0.0 and share.high > 0.15
+}
+
+test "a range is possible and holds its value" (
+  yeses: u8,
+  noes: u8,
+  ratio: Ratio,
+  sure: Confidence,
+) {
+  share = first(yes_or_no_tally(Int(yeses) + 1, noes, ratio).shares(sure))
+  expect 0.0 <= share.low <= share.value <= share.high <= 1.0 and share.unbiased.is_finite()
+}
+
+const surveys = 300
+
+// Surveys the same people many times, with new coins, and compares the estimates with the truth.
+fn expect_honest(
+  question: Question,
+  answers: [Answer],
+  truth: F64,
+  estimate_of: fn(Tally) -> Estimate,
+) {
+  var rng = random.new(1), misses = 0, error = 0.0, squared_error = 0.0, width = 0.0
+  for _ in 0..surveys {
+    var tally = Tally.new(question)
+    for answer in answers { tally.add(first_report(question, answer, edit rng)) }
+    estimate = estimate_of(tally)
+    if not (estimate.low <= truth <= estimate.high) { misses += 1 }
+    error += estimate.unbiased - truth
+    squared_error += (estimate.unbiased - truth).powi(2)
+    width += estimate.high - estimate.low
+  }
+
+  spread = (squared_error / F64(surveys)).sqrt()
+  expect misses <= surveys / 20
+  expect (error / F64(surveys)).abs() < 3.0 * spread / F64(surveys).sqrt()
+
+  // A perfect range would be 3.9 times the spread.
+  expect width / F64(surveys) < 5.5 * spread
+}
+
+test "a single choice's estimates are unbiased, and their ranges hold" {
+  question = single_choice(each(2, 5, 12))
+  chose_first = each(0, 120, 400)
+  answers = List.filled_by(400, at => Answer.choice(if at < chose_first { "0" } else { "1" }))
+  expect_honest(question, answers, F64(chose_first), tally => first(tally.totals()))
+}
