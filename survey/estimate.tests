@@ -1,6 +1,6 @@
 import random
 import ./binomial { Confidence }
-import ./helpers { first_report, single_choice }
+import ./helpers { first_report, multiple_choice, single_choice }
 import ./mechanism { Ratio }
 import ./question { Answer, Question }
 import ./report { Report }
@@ -86,4 +86,23 @@ test "a single choice's estimates are unbiased, and their ranges hold" {
   chose_first = each(0, 120, 400)
   answers = List.filled_by(400, at => Answer.choice(if at < chose_first { "0" } else { "1" }))
   expect_honest(question, answers, F64(chose_first), tally => first(tally.totals()))
+}
+
+test "a multiple choice's estimates are unbiased, and their ranges hold" {
+  chose_first = each(0, 120, 400)
+  answers = List.filled_by(
+    400,
+    at => Answer.choices(if at < chose_first { ["0", "2"] } else { ["1", "2"] }),
+  )
+  expect_honest(multiple_choice(3), answers, F64(chose_first), tally => first(tally.totals()))
+}
+
+test "an option that no report has mentioned has no estimate" {
+  var tally = Tally.new(multiple_choice(2))
+  tally.add(Report {
+    fingerprint: tally.question.fingerprint,
+    reply: :spot_check(option: 1, is_yes: true),
+  })
+
+  expect tally.shares().map(share => share.estimate is none) == [true, false]
 }

@@ -10,6 +10,11 @@ pub fn single_choice(options: Size, ratio: Ratio = 3) -> Question {
   Question.single_choice("q", labels.map(label => label[..]), ratio)
 }
 
+pub fn multiple_choice(options: Size, ratio: Ratio = 3) -> Question {
+  labels = List.filled_by(options, option => "{option}")
+  Question.multiple_choice("q", labels.map(label => label[..]), ratio)
+}
+
 // The report of someone who hasn't been asked before.
 pub fn first_report(question: Question, answer: Answer, edit rng: random.Rng) -> Report {
   var respondent = Respondent.new()

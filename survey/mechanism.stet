@@ -24,12 +24,14 @@ pub type Scheme =
   | direct
   // Says yes or no to each option ("optimized unary encoding").
   | unary
+  // Says yes or no to one option, which is drawn at random.
+  | spot_check
 
 // A true answer, with options given by their positions.
-internal type Truth = choice(Size)
+internal type Truth = choice(Size) | choices(List<Bool>)
 
 // The randomized part of a report. There's a case for each scheme.
-pub type Reply = direct(Size) | unary(List<Bool>)
+pub type Reply = direct(Size) | unary(List<Bool>) | spot_check(option: Size, is_yes: Bool)
 
 // A scheme, with the numbers that it needs for one question.
 internal data Mechanism { scheme: Scheme, options: OptionCount, ratio: Ratio }
@@ -44,10 +46,17 @@ internal fn Mechanism.for_single_choice(options: OptionCount, ratio: Ratio) -> M
   Mechanism { scheme: if is_direct { :direct } else { :unary }, options, ratio }
 }
 
+// Saying something of every option would split the ratio among them, which at any useful level of
+// privacy is noisier than spending it all on one.
+internal fn Mechanism.for_multiple_choice(options: OptionCount, ratio: Ratio) -> Mechanism {
+  Mechanism { scheme: :spot_check, options, ratio }
+}
+
 internal fn Mechanism.tickets_needed(self) -> Size {
   match @scheme {
     :direct => 1
     :unary => @options
+    :spot_check => 2
   }
 }
 
@@ -58,20 +67,29 @@ fn Mechanism.lie_tickets(self) -> Int {
   Int((i128(ticket_count) * ratio_scale + weight - 1) / weight)
 }
 
-internal fn Mechanism.reply(self, truth: Truth, tickets: [Ticket]) -> Reply {
-  require tickets.size == @tickets_needed()
+// Whether a true answer is of the kind that this mechanism is for.
+internal fn Mechanism.accepts(self, truth: Truth) -> Bool {
+  match truth {
+    :choice(chosen) => @scheme is :direct | :unary and chosen < @options
+    :choices(is_chosen) => @scheme is :spot_check and is_chosen.size == @options
+  }
+}
 
-  lie = @lie_tickets()
-  :choice(chosen) = truth
-  match @scheme {
-    :direct => {
-      // Each option has `lie` tickets of its own, and the true one also gets all that are left.
-      drawn = tickets[0] / lie
+internal fn Mechanism.reply(self, truth: Truth, tickets: [Ticket]) -> Reply {
+  require @accepts(truth), tickets.size == @tickets_needed()
+
+  yes = @yes_tickets()
+  match truth {
+    :choice(chosen) if @scheme is :direct => {
+      // Each option has tickets of its own, and the true one also gets all that are left.
+      drawn = tickets[0] / yes.if_false
       :direct(if drawn < @options { drawn } else { chosen })
     }
-    :unary => :unary(List.filled_by(@options, option => {
-      tickets[option] < if option == chosen { ticket_count / 2 } else { lie }
-    }))
+    :choice(chosen) => :unary(List.filled_by(@options, at => tickets[at] < yes.given(at == chosen)))
+    :choices(is_chosen) => {
+      drawn = tickets[0] % @options
+      :spot_check(option: drawn, is_yes: tickets[1] < yes.given(is_chosen[drawn]))
+    }
   }
 }
 
@@ -87,25 +105,32 @@ internal fn Mechanism.could_give(self, reply: Reply) -> Bool {
   match reply {
     :direct(option) => @scheme is :direct and option < @options
     :unary(flags) => @scheme is :unary and flags.size == @options
+    :spot_check(option, _) => @scheme is :spot_check and option < @options
   }
 }
 
-// Whether the reply says yes to an option.
-internal fn Reply.says(self, option: Size) -> Bool {
+// Whether the reply says yes to an option, or none if it doesn't mention it.
+internal fn Reply.says(self, option: Size) -> Bool? {
   match self {
     :direct(named) => named == option
     :unary(flags) => flags[option]
+    :spot_check(drawn, is_yes) => if drawn == option { is_yes } else { none }
   }
 }
 
 // How many tickets make a reply say yes to an option, when that's false and when it's true.
 internal data YesTickets { if_false: Int, if_true: Int }
 
+fn YesTickets.given(self, is_true: Bool) -> Int {
+  if is_true { @if_true } else { @if_false }
+}
+
 internal fn Mechanism.yes_tickets(self) -> YesTickets {
   lie = @lie_tickets()
   if_true = match @scheme {
     :direct => ticket_count - (@options - 1) * lie
     :unary => ticket_count / 2
+    :spot_check => ticket_count - lie
   }
 
   YesTickets { if_false: lie, if_true }

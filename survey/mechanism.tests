@@ -51,3 +51,12 @@ test "each ticket comes from its own eight bytes" {
   random = concat([u64(7).le_bytes(), u64.max_value().le_bytes(), "spare"])
   expect tickets_from(random, 2) == [1, last_ticket]
 }
+
+test "a spot check draws an option, and then answers falsely one time in four" {
+  mechanism = Mechanism.for_multiple_choice(3, 3)
+  truth = Truth.choices([true, false, false])
+  expect mechanism.reply(truth, [3, 3 * quarter - 1]) == :spot_check(option: 0, is_yes: true)
+  expect mechanism.reply(truth, [3, 3 * quarter]) == :spot_check(option: 0, is_yes: false)
+  expect mechanism.reply(truth, [5, quarter - 1]) == :spot_check(option: 2, is_yes: true)
+  expect mechanism.reply(truth, [5, quarter]) == :spot_check(option: 2, is_yes: false)
+}

@@ -6,10 +6,10 @@ import sha256
 import ./mechanism { Mechanism, Ratio, Scheme, Truth, bytes_per_ticket }
 
 // What can be answered.
-pub type Kind = single_choice(List<Text>)
+pub type Kind = single_choice(List<Text>) | multiple_choice(List<Text>)
 
-// A person's true answer.
-pub type Answer = choice(Text)
+// A person's true answer. The order of several choices doesn't matter, and nor do repeats.
+pub type Answer = choice(Text) | choices(List<Text>)
 
 // Everything that a user says about a question.
 data Declaration is Json { name: Text, kind: Kind, ratio: Ratio }
@@ -21,7 +21,9 @@ pub type Question {
   // A hash of the other fields. A report carries it, to show what settings it was made under.
   pub readonly fingerprint: Text,
 }
-  claim @kind is :single_choice(options) and options.size >= 2
+  claim match @kind {
+    :single_choice(options) | :multiple_choice(options) => options.size >= 2
+  }
 
 pub Question is Equal
 
@@ -42,11 +44,17 @@ pub fn Question.single_choice(name: Str, options: [Str], ratio: Ratio) -> Questi
   Question.declared(Declaration { name, kind: :single_choice(owned(options)), ratio })
 }
 
+// Declares a question whose answer is any number of the options, even none.
+pub fn Question.multiple_choice(name: Str, options: [Str], ratio: Ratio) -> Question
+    fails QuestionError {
+  Question.declared(Declaration { name, kind: :multiple_choice(owned(options)), ratio })
+}
+
 fn owned(options: [Str]) -> List<Text> { options.map(option => Text(option)) }
 
 fn Question.declared(take declaration: Declaration) -> Question {
   match declaration.kind {
-    :single_choice(options) => check_options(options)
+    :single_choice(options) | :multiple_choice(options) => check_options(options)
   }
 
   fingerprint = fingerprint_of(declaration)
@@ -75,6 +83,7 @@ fn fingerprint_of(declaration: Declaration) -> Text {
 internal fn Question.mechanism(self) -> Mechanism {
   match @kind {
     :single_choice(options) => Mechanism.for_single_choice(options.size, @ratio)
+    :multiple_choice(options) => Mechanism.for_multiple_choice(options.size, @ratio)
   }
 }
 
@@ -90,5 +99,11 @@ pub fn Question.random_bytes_needed(self) -> Int {
 internal fn Question.truth_of(self, answer: Answer) -> Truth? {
   match (@kind, answer) {
     (:single_choice(options), :choice(chosen)) => :choice(try options.find(chosen))
+    (:multiple_choice(options), :choices(chosen)) => {
+      chosen_set = Set.of(chosen)
+      if not Set.of(options).has_all(chosen_set) { return none }
+      :choices(options.map(option => chosen_set.has(option)))
+    }
+    else => none
   }
 }

@@ -2,6 +2,8 @@ test "a question needs two or more different options" {
   expect Question.single_choice("q", [], 3) fails :too_few_options
   expect Question.single_choice("q", ["a"], 3) fails :too_few_options
   expect Question.single_choice("q", ["a", "b", "a"], 3) fails :repeated_option("a")
+  expect Question.multiple_choice("q", ["a"], 3) fails :too_few_options
+  expect Question.multiple_choice("q", ["a", "a"], 3) fails :repeated_option("a")
 }
 
 test "a longer list of options gets another scheme, which takes more random bytes" {
@@ -14,6 +16,7 @@ test "a longer list of options gets another scheme, which takes more random byte
 test "every setting changes the fingerprint" {
   questions = [
     Question.single_choice("q", ["a", "b"], 3),
+    Question.multiple_choice("q", ["a", "b"], 3),
     Question.single_choice("r", ["a", "b"], 3),
     Question.single_choice("q", ["b", "a"], 3),
     Question.single_choice("q", ["a", "b"], 3.001),

@@ -1,5 +1,5 @@
 import random
-import ./helpers { first_report, single_choice }
+import ./helpers { first_report, multiple_choice, single_choice }
 
 type Pick = Int where 0 <= it < 3
 
@@ -22,7 +22,17 @@ test "an answer always gets its first report, whatever came between" (
 test "an answer that isn't an option is refused, and isn't remembered" {
   var respondent = Respondent.new()
   expect respondent.report(single_choice(2), :choice("2"), [0; 8]) fails :not_allowed
+  expect respondent.report(single_choice(2), :choices(["0"]), [0; 16]) fails :not_allowed
+  expect respondent.report(multiple_choice(2), :choices(["0", "2"]), [0; 16]) fails :not_allowed
+  expect respondent.report(multiple_choice(2), :choice("0"), [0; 16]) fails :not_allowed
   expect respondent.replies.is_empty()
+}
+
+test "the same choices in another order, or repeated, are an unchanged answer" {
+  var respondent = Respondent.new()
+  report = respondent.report(multiple_choice(3), :choices(["0", "2"]), [0; 16])
+  expect respondent.report(multiple_choice(3), :choices(["2", "0", "2"]), [255; 16]) == report
+  expect respondent.report(multiple_choice(3), :choices(["2"]), [255; 16]) != report
 }
 
 test "only a new report needs random bytes" {
@@ -57,4 +67,12 @@ fn expect_ratio_is_reached_but_not_passed(question: Question, a: Answer, b: Answ
 test "a single choice is as deniable as declared, and no noisier" {
   question = single_choice(each(2, 5, 7), 1.5)
   expect_ratio_is_reached_but_not_passed(question, :choice("0"), :choice("1"))
+}
+
+test "choosing everything is as deniable as declared against choosing nothing" {
+  expect_ratio_is_reached_but_not_passed(
+    multiple_choice(3),
+    :choices(["0", "1", "2"]),
+    :choices([]),
+  )
 }

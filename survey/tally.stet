@@ -15,7 +15,7 @@ pub type Tally {
 }
   claim @reports >= 0 and @counts.size == @question.mechanism().options
   claim every count in @counts {
-    count.yes >= 0 and count.no >= 0 and count.yes + count.no == @reports
+    count.yes >= 0 and count.no >= 0 and count.yes + count.no <= @reports
   }
 
 pub Tally is Equal
@@ -44,7 +44,8 @@ pub fn Tally.add(edit self, report: Report) fails TallyError {
 
   @reports = @reports.checked_add(1) else fail :too_many_reports
   for option, edit count in @counts {
-    if report.reply.says(option) { count.yes += 1 } else { count.no += 1 }
+    is_yes = report.reply.says(option) else continue
+    if is_yes { count.yes += 1 } else { count.no += 1 }
   }
 }
 
@@ -71,7 +72,10 @@ pub fn Tally.totals(self, confidence: Confidence = 0.95) -> List<OptionEstimate>
 }
 
 fn Tally.option_estimates(self, confidence: Confidence, scale: F64) -> List<OptionEstimate> {
-  :single_choice(options) = @question.kind
+  options = match @question.kind {
+    :single_choice(listed) | :multiple_choice(listed) => listed
+  }
+
   yes_tickets = @question.mechanism().yes_tickets()
   z = z_score(confidence)
   List.filled_by(options.size, at => OptionEstimate {

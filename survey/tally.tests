@@ -1,5 +1,5 @@
 import random
-import ./helpers { first_report, single_choice }
+import ./helpers { first_report, multiple_choice, single_choice }
 import ./mechanism { Reply }
 import ./question { Answer }
 
@@ -19,6 +19,12 @@ test "a tally counts what each report says of each option" {
 
   unary = tally_of(single_choice(6, 1.1), [:unary([true, false, false, false, true, true])])
   expect unary.counts.map(count => count.yes) == [1, 0, 0, 0, 1, 1]
+
+  spot_checks = tally_of(multiple_choice(3), [
+    :spot_check(option: 0, is_yes: true),
+    :spot_check(option: 2, is_yes: false),
+  ])
+  expect spot_checks.counts.map(count => (count.yes, count.no)) == [(1, 0), (0, 0), (0, 1)]
 }
 
 type Site = Int where 0 <= it < 3
@@ -42,6 +48,7 @@ fn expect_exact_merge(question: Question, answer: Answer, sites: [Site], seed: u
 test "tallies merge exactly, in any order" (sites: List<Site>, seed: u32) {
   expect_exact_merge(single_choice(3), :choice("1"), sites, seed)
   expect_exact_merge(single_choice(12), :choice("1"), sites, seed)
+  expect_exact_merge(multiple_choice(3), :choices(["1"]), sites, seed)
 }
 
 test "reports and tallies made under other settings are refused" {
@@ -73,6 +80,9 @@ test "a report that no respondent could have made is refused" {
   expect_malformed(single_choice(2), :unary([true, true]))
   expect_malformed(single_choice(12), :direct(0))
   expect_malformed(single_choice(12), :unary(List.filled(each(0, 11, 13), true)))
+  expect_malformed(single_choice(2), :spot_check(option: 0, is_yes: true))
+  expect_malformed(multiple_choice(2), :spot_check(option: 2, is_yes: true))
+  expect_malformed(multiple_choice(2), :direct(0))
 }
 
 test "a tally refuses what it couldn't count exactly" {
