@@ -16,6 +16,7 @@ pub type Reply = mechanism.Reply
 
 pub type Question = question.Question
 pub type Kind = question.Kind
+pub type Bounds = question.Bounds
 pub type Answer = question.Answer
 pub type QuestionError = question.QuestionError
 
@@ -25,6 +26,7 @@ pub type Report = report.Report
 
 pub type Tally = tally.Tally
 pub type TallyError = tally.TallyError
+pub type WrongKind = tally.WrongKind
 
 pub type Confidence = binomial.Confidence
 pub type Estimate = estimate.Estimate

@@ -44,7 +44,7 @@ internal fn true_share(count: Count, yes_tickets: YesTickets, z: F64) -> Estimat
 // Returns 0 at `from` and 1 at `to`.
 fn position(x: F64, from: F64, to: F64) -> F64 { (x - from) / (to - from) }
 
-// Moves a share to a scale where 0 is `start` and 1 is `start + width`.
+// Moves an estimate to a scale where 0 is `start` and 1 is `start + width`.
 internal fn Estimate.stretched(self, start: F64, width: F64) -> Estimate {
   Estimate {
     value: start + @value * width,

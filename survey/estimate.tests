@@ -4,7 +4,7 @@ import ./helpers { first_report, multiple_choice, single_choice }
 import ./mechanism { Ratio }
 import ./question { Answer, Question }
 import ./report { Report }
-import ./tally { Tally }
+import ./tally { Tally, WrongKind }
 
 fn yes_or_no_tally(yeses: Int, noes: Int, ratio: Ratio = 3) -> Tally {
   var tally = Tally.new(single_choice(2, ratio))
@@ -105,4 +105,29 @@ test "an option that no report has mentioned has no estimate" {
   })
 
   expect tally.shares().map(share => share.estimate is none) == [true, false]
+}
+
+test "a number's estimates are unbiased, and their ranges hold" {
+  question = Question.number("q", -10, 30, 3)
+  (even, odd) = each((-10, -10), (-10, 30), (3, 18), (30, 30))
+  answers = List.filled_by(400, at => Answer.number(if at % 2 == 0 { even } else { odd }))
+  expect_honest(
+    question,
+    answers,
+    F64(even + odd) / 2.0,
+    tally => tally.mean() else panic("no mean"),
+  )
+  expect_honest(
+    question,
+    answers,
+    F64(even + odd) * 200.0,
+    tally => tally.sum() else panic("no sum"),
+  )
+}
+
+test "a number has no shares, and a choice has no mean" {
+  numbers = Tally.new(Question.number("q", 0, 9, 3))
+  expect numbers.mean() is none and numbers.sum() is none
+  expect numbers.shares() fails WrongKind {}
+  expect yes_or_no_tally(1, 1).mean() fails WrongKind {}
 }

@@ -26,15 +26,24 @@ pub type Scheme =
   | unary
   // Says yes or no to one option, which is drawn at random.
   | spot_check
+  // Names one end of a number's range. The nearer end is the likelier.
+  | rounding
+
+// How far a number is along its range, from 0 at the low end to `ticket_count` at the high end.
+internal type Level = Int where 0 <= it <= ticket_count
 
 // A true answer, with options given by their positions.
-internal type Truth = choice(Size) | choices(List<Bool>)
+internal type Truth = choice(Size) | choices(List<Bool>) | number(Level)
 
 // The randomized part of a report. There's a case for each scheme.
-pub type Reply = direct(Size) | unary(List<Bool>) | spot_check(option: Size, is_yes: Bool)
+pub type Reply =
+  | direct(Size)
+  | unary(List<Bool>)
+  | spot_check(option: Size, is_yes: Bool)
+  | rounding(is_high: Bool)
 
 // A scheme, with the numbers that it needs for one question.
-internal data Mechanism { scheme: Scheme, options: OptionCount, ratio: Ratio }
+internal data Mechanism { scheme: Scheme, options: Size, ratio: Ratio }
 
 // Chooses the scheme whose estimates have the smaller variance, added up over all the options. That
 // sum doesn't depend on what people answer.
@@ -52,9 +61,14 @@ internal fn Mechanism.for_multiple_choice(options: OptionCount, ratio: Ratio) ->
   Mechanism { scheme: :spot_check, options, ratio }
 }
 
+// A number has one option, which is "the high end".
+internal fn Mechanism.for_number(ratio: Ratio) -> Mechanism {
+  Mechanism { scheme: :rounding, options: 1, ratio }
+}
+
 internal fn Mechanism.tickets_needed(self) -> Size {
   match @scheme {
-    :direct => 1
+    :direct | :rounding => 1
     :unary => @options
     :spot_check => 2
   }
@@ -72,6 +86,7 @@ internal fn Mechanism.accepts(self, truth: Truth) -> Bool {
   match truth {
     :choice(chosen) => @scheme is :direct | :unary and chosen < @options
     :choices(is_chosen) => @scheme is :spot_check and is_chosen.size == @options
+    :number(_) => @scheme is :rounding
   }
 }
 
@@ -90,6 +105,7 @@ internal fn Mechanism.reply(self, truth: Truth, tickets: [Ticket]) -> Reply {
       drawn = tickets[0] % @options
       :spot_check(option: drawn, is_yes: tickets[1] < yes.given(is_chosen[drawn]))
     }
+    :number(level) => :rounding(is_high: tickets[0] < yes.at_level(level))
   }
 }
 
@@ -106,6 +122,7 @@ internal fn Mechanism.could_give(self, reply: Reply) -> Bool {
     :direct(option) => @scheme is :direct and option < @options
     :unary(flags) => @scheme is :unary and flags.size == @options
     :spot_check(option, _) => @scheme is :spot_check and option < @options
+    :rounding(_) => @scheme is :rounding
   }
 }
 
@@ -115,6 +132,7 @@ internal fn Reply.says(self, option: Size) -> Bool? {
     :direct(named) => named == option
     :unary(flags) => flags[option]
     :spot_check(drawn, is_yes) => if drawn == option { is_yes } else { none }
+    :rounding(is_high) => is_high
   }
 }
 
@@ -125,12 +143,17 @@ fn YesTickets.given(self, is_true: Bool) -> Int {
   if is_true { @if_true } else { @if_false }
 }
 
+// The chance of a yes rises in a straight line, so the rate of yeses tells the numbers' mean.
+fn YesTickets.at_level(self, level: Level) -> Int {
+  @if_false + Int(i128(@if_true - @if_false) * level / ticket_count)
+}
+
 internal fn Mechanism.yes_tickets(self) -> YesTickets {
   lie = @lie_tickets()
   if_true = match @scheme {
     :direct => ticket_count - (@options - 1) * lie
     :unary => ticket_count / 2
-    :spot_check => ticket_count - lie
+    :spot_check | :rounding => ticket_count - lie
   }
 
   YesTickets { if_false: lie, if_true }

@@ -60,3 +60,10 @@ test "a spot check draws an option, and then answers falsely one time in four" {
   expect mechanism.reply(truth, [5, quarter - 1]) == :spot_check(option: 2, is_yes: true)
   expect mechanism.reply(truth, [5, quarter]) == :spot_check(option: 2, is_yes: false)
 }
+
+test "a number is reported as high from one time in four to three in four" {
+  mechanism = Mechanism.for_number(3)
+  (level, highs) = each((0, quarter), (2 * quarter, 2 * quarter), (ticket_count, 3 * quarter))
+  expect mechanism.reply(:number(level), [highs - 1]) == :rounding(is_high: true)
+  expect mechanism.reply(:number(level), [highs]) == :rounding(is_high: false)
+}

@@ -3,13 +3,18 @@
 import codec
 import json { Json }
 import sha256
-import ./mechanism { Mechanism, Ratio, Scheme, Truth, bytes_per_ticket }
+import ./mechanism { Mechanism, Ratio, Scheme, Truth, bytes_per_ticket, ticket_count }
 
 // What can be answered.
-pub type Kind = single_choice(List<Text>) | multiple_choice(List<Text>)
+pub type Kind = single_choice(List<Text>) | multiple_choice(List<Text>) | number(Bounds)
+
+// Both ends are allowed.
+pub data Bounds { low: Int, high: Int }
+
+internal fn Bounds.width(self) -> i128 { i128(@high) - @low }
 
 // A person's true answer. The order of several choices doesn't matter, and nor do repeats.
-pub type Answer = choice(Text) | choices(List<Text>)
+pub type Answer = choice(Text) | choices(List<Text>) | number(Int)
 
 // Everything that a user says about a question.
 data Declaration is Json { name: Text, kind: Kind, ratio: Ratio }
@@ -23,17 +28,19 @@ pub type Question {
 }
   claim match @kind {
     :single_choice(options) | :multiple_choice(options) => options.size >= 2
+    :number(bounds) => bounds.low < bounds.high
   }
 
 pub Question is Equal
 
-pub type QuestionError = too_few_options | repeated_option(Text)
+pub type QuestionError = too_few_options | repeated_option(Text) | bad_bounds
 
 pub QuestionError is Shown {
   fn text(self) -> Text {
     match self {
       :too_few_options => "a question needs at least two options"
       :repeated_option(option) => "the option \"{option}\" is listed twice"
+      :bad_bounds => "a number's low bound has to be less than its high bound"
     }
   }
 }
@@ -50,11 +57,19 @@ pub fn Question.multiple_choice(name: Str, options: [Str], ratio: Ratio) -> Ques
   Question.declared(Declaration { name, kind: :multiple_choice(owned(options)), ratio })
 }
 
+// Declares a question whose answer is a whole number from `low` to `high`. The noise grows with the
+// distance between them, so keep them as close as the real answers allow.
+pub fn Question.number(name: Str, low: Int, high: Int, ratio: Ratio) -> Question
+    fails QuestionError {
+  Question.declared(Declaration { name, kind: :number(Bounds { low, high }), ratio })
+}
+
 fn owned(options: [Str]) -> List<Text> { options.map(option => Text(option)) }
 
 fn Question.declared(take declaration: Declaration) -> Question {
   match declaration.kind {
     :single_choice(options) | :multiple_choice(options) => check_options(options)
+    :number(bounds) => if bounds.low >= bounds.high { fail QuestionError.bad_bounds }
   }
 
   fingerprint = fingerprint_of(declaration)
@@ -84,6 +99,7 @@ internal fn Question.mechanism(self) -> Mechanism {
   match @kind {
     :single_choice(options) => Mechanism.for_single_choice(options.size, @ratio)
     :multiple_choice(options) => Mechanism.for_multiple_choice(options.size, @ratio)
+    :number(_) => Mechanism.for_number(@ratio)
   }
 }
 
@@ -103,6 +119,10 @@ internal fn Question.truth_of(self, answer: Answer) -> Truth? {
       chosen_set = Set.of(chosen)
       if not Set.of(options).has_all(chosen_set) { return none }
       :choices(options.map(option => chosen_set.has(option)))
+    }
+    (:number(bounds), :number(number)) => {
+      if not (bounds.low <= number <= bounds.high) { return none }
+      :number(Int((i128(number) - bounds.low) * ticket_count / bounds.width()))
     }
     else => none
   }

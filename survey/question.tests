@@ -6,6 +6,17 @@ test "a question needs two or more different options" {
   expect Question.multiple_choice("q", ["a", "a"], 3) fails :repeated_option("a")
 }
 
+test "a number's bounds need room between them" {
+  expect Question.number("q", 5, each(5, 4), 3) fails :bad_bounds
+}
+
+test "the widest bounds still place a number correctly" {
+  question = Question.number("q", Int.min_value(), Int.max_value(), 3)
+  expect question.truth_of(:number(Int.min_value())) == :number(0)
+  expect question.truth_of(:number(0)) == :number(ticket_count / 2)
+  expect question.truth_of(:number(Int.max_value())) == :number(ticket_count)
+}
+
 test "a longer list of options gets another scheme, which takes more random bytes" {
   short = Question.single_choice("q", ["a", "b"], 1.5)
   long = Question.single_choice("q", ["a", "b", "c", "d", "e", "f", "g"], 1.5)
@@ -17,6 +28,9 @@ test "every setting changes the fingerprint" {
   questions = [
     Question.single_choice("q", ["a", "b"], 3),
     Question.multiple_choice("q", ["a", "b"], 3),
+    Question.number("q", 0, 10, 3),
+    Question.number("q", 1, 10, 3),
+    Question.number("q", 0, 11, 3),
     Question.single_choice("r", ["a", "b"], 3),
     Question.single_choice("q", ["b", "a"], 3),
     Question.single_choice("q", ["a", "b"], 3.001),

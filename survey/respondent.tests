@@ -19,12 +19,18 @@ test "an answer always gets its first report, whatever came between" (
   }
 }
 
-test "an answer that isn't an option is refused, and isn't remembered" {
+test "an answer that the question doesn't allow is refused, and isn't remembered" {
   var respondent = Respondent.new()
   expect respondent.report(single_choice(2), :choice("2"), [0; 8]) fails :not_allowed
   expect respondent.report(single_choice(2), :choices(["0"]), [0; 16]) fails :not_allowed
   expect respondent.report(multiple_choice(2), :choices(["0", "2"]), [0; 16]) fails :not_allowed
   expect respondent.report(multiple_choice(2), :choice("0"), [0; 16]) fails :not_allowed
+  expect respondent.report(single_choice(2), :number(0), [0; 8]) fails :not_allowed
+  expect respondent.report(
+    Question.number("q", 1, 5, 3),
+    :number(each(0, 6)),
+    [0; 8],
+  ) fails :not_allowed
   expect respondent.replies.is_empty()
 }
 
@@ -75,4 +81,8 @@ test "choosing everything is as deniable as declared against choosing nothing" {
     :choices(["0", "1", "2"]),
     :choices([]),
   )
+}
+
+test "the two ends of a number's range are as deniable as declared" {
+  expect_ratio_is_reached_but_not_passed(Question.number("q", -5, 20, 3), :number(-5), :number(20))
 }

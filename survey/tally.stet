@@ -1,7 +1,7 @@
 // The side that collects reports. A tally holds only whole numbers, so merging loses nothing.
 
 import ./binomial { Confidence, z_score }
-import ./estimate { Count, OptionEstimate, true_share }
+import ./estimate { Count, Estimate, OptionEstimate, true_share }
 import ./question { Question }
 import ./report { Report }
 
@@ -30,6 +30,13 @@ pub TallyError is Shown {
       :too_many_reports => "the number of reports wouldn't fit in an Int"
     }
   }
+}
+
+// A choice has shares and totals, and a number has a mean and a sum.
+pub data WrongKind {}
+
+pub WrongKind is Shown {
+  fn text(self) -> Text { "this kind of question has no such estimate" }
 }
 
 pub fn Tally.new(take question: Question) -> Tally {
@@ -62,18 +69,19 @@ pub fn Tally.merge(edit self, other: Tally) fails TallyError {
 
 // Estimates the share of people, from 0 to 1, who chose each option. The confidence is for each
 // range by itself.
-pub fn Tally.shares(self, confidence: Confidence = 0.95) -> List<OptionEstimate> {
+pub fn Tally.shares(self, confidence: Confidence = 0.95) -> List<OptionEstimate> fails WrongKind {
   @option_estimates(confidence, 1.0)
 }
 
 // Estimates how many people chose each option.
-pub fn Tally.totals(self, confidence: Confidence = 0.95) -> List<OptionEstimate> {
+pub fn Tally.totals(self, confidence: Confidence = 0.95) -> List<OptionEstimate> fails WrongKind {
   @option_estimates(confidence, F64(@reports))
 }
 
 fn Tally.option_estimates(self, confidence: Confidence, scale: F64) -> List<OptionEstimate> {
   options = match @question.kind {
     :single_choice(listed) | :multiple_choice(listed) => listed
+    :number(_) => fail WrongKind {}
   }
 
   yes_tickets = @question.mechanism().yes_tickets()
@@ -82,4 +90,16 @@ fn Tally.option_estimates(self, confidence: Confidence, scale: F64) -> List<Opti
     option: options[at],
     estimate: true_share(@counts[at], yes_tickets, z).map(share => share.stretched(0.0, scale)),
   })
+}
+
+// Estimates the mean of people's numbers. Returns none if there are no reports.
+pub fn Tally.mean(self, confidence: Confidence = 0.95) -> Estimate? fails WrongKind {
+  :number(bounds) = @question.kind else fail WrongKind {}
+  share = try true_share(@counts[0], @question.mechanism().yes_tickets(), z_score(confidence))
+  share.stretched(F64(bounds.low), F64(bounds.width()))
+}
+
+// Estimates the sum of people's numbers. Returns none if there are no reports.
+pub fn Tally.sum(self, confidence: Confidence = 0.95) -> Estimate? fails WrongKind {
+  @mean(confidence).map(mean => mean.stretched(0.0, F64(@reports)))
 }

@@ -49,6 +49,7 @@ test "tallies merge exactly, in any order" (sites: List<Site>, seed: u32) {
   expect_exact_merge(single_choice(3), :choice("1"), sites, seed)
   expect_exact_merge(single_choice(12), :choice("1"), sites, seed)
   expect_exact_merge(multiple_choice(3), :choices(["1"]), sites, seed)
+  expect_exact_merge(Question.number("q", 0, 9, 3), :number(4), sites, seed)
 }
 
 test "reports and tallies made under other settings are refused" {
@@ -83,6 +84,8 @@ test "a report that no respondent could have made is refused" {
   expect_malformed(single_choice(2), :spot_check(option: 0, is_yes: true))
   expect_malformed(multiple_choice(2), :spot_check(option: 2, is_yes: true))
   expect_malformed(multiple_choice(2), :direct(0))
+  expect_malformed(multiple_choice(2), :rounding(is_high: true))
+  expect_malformed(Question.number("q", 0, 9, 3), :direct(0))
 }
 
 test "a tally refuses what it couldn't count exactly" {
