@@ -17,7 +17,7 @@ internal fn Bounds.width(self) -> i128 { i128(@high) - @low }
 pub type Answer = choice(Text) | choices(List<Text>) | number(Int)
 
 // Everything that a user says about a question.
-data Declaration is Json { name: Text, kind: Kind, ratio: Ratio }
+pub data Declaration is Json { name: Text, kind: Kind, ratio: Ratio }
 
 pub type Question {
   pub readonly name: Text,
@@ -32,6 +32,19 @@ pub type Question {
   }
 
 pub Question is Equal
+pub Question is Json
+
+// Only the declaration is written. The rest is worked out again when it's read, so whoever sends a
+// question can't give a device less privacy than its ratio says.
+pub Question is StandIn {
+  fn stand_in(self) -> Declaration { Declaration { name: @name, kind: @kind, ratio: @ratio } }
+
+  rejection = "must have two or more different options, or a low bound below its high bound"
+
+  fn from_stand_in(take declaration: Declaration) -> Question? {
+    Question.declared(declaration) catch _ { none }
+  }
+}
 
 pub type QuestionError = too_few_options | repeated_option(Text) | bad_bounds
 

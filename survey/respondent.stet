@@ -1,5 +1,6 @@
 // The side that runs on a respondent's device.
 
+import json { Json }
 import ./mechanism { Reply, Truth, tickets_from }
 import ./question { Answer, Question }
 import ./report { Report }
@@ -7,6 +8,8 @@ import ./report { Report }
 // One person's memory of what they've reported. Without it, a collector could ask again and again,
 // and average the noise away. It holds their true answers, so it must stay on their device.
 pub type Respondent { replies: Map<Asked, Reply> }
+
+pub Respondent is Json { is_saved = true }
 
 // Earlier answers are kept too, so that switching back and forth doesn't give out more reports.
 data Asked { fingerprint: Text, truth: Truth }

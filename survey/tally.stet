@@ -1,5 +1,6 @@
 // The side that collects reports. A tally holds only whole numbers, so merging loses nothing.
 
+import json { Json }
 import ./binomial { Confidence, z_score }
 import ./estimate { Count, Estimate, OptionEstimate, true_share }
 import ./question { Question }
@@ -18,7 +19,16 @@ pub type Tally {
     count.yes >= 0 and count.no >= 0 and count.yes + count.no <= @reports
   }
 
+  // These also catch a damaged tally when it's read.
+  claim if @question.scheme() is :direct { @counts.sum(count => count.yes) == @reports }
+  claim if @question.scheme() is :spot_check {
+    @counts.sum(count => count.yes + count.no) == @reports
+  } else {
+    every count in @counts { count.yes + count.no == @reports }
+  }
+
 pub Tally is Equal
+pub Tally is Json { is_saved = true }
 
 pub type TallyError = different_settings | malformed_report | too_many_reports
 

@@ -1,0 +1,77 @@
+// What's sent and saved, seen as a user of the package sees it.
+
+import deniable { Answer, Question, Report, Respondent, Tally }
+import json
+import random
+
+fn one_of_each_scheme() -> List<(Question, Answer)> {
+  [
+    (Question.single_choice("pet", ["cat", "dog"], 3), :choice("dog")),
+    (Question.single_choice("day", ["mo", "tu", "we", "th", "fr", "sa", "su"], 1.5), :choice("fr")),
+    (Question.multiple_choice("pets", ["cat", "dog"], 3), :choices(["cat"])),
+    (Question.number("age", 18, 99, 3), :number(40)),
+  ]
+}
+
+test "questions, reports and tallies read back as they were written" (seed: u32) {
+  var rng = random.new(seed)
+  for (question, answer) in one_of_each_scheme() {
+    var respondent = Respondent.new(), tally = Tally.new(question)
+    report = respondent.report(question, answer, rng.bytes(question.random_bytes_needed()))
+    tally.add(report)
+    expect json.decode<Question>(json.encode(question)) == question
+    expect json.decode<Report>(json.encode(report)) == report
+    expect json.decode<Tally>(json.encode(tally)) == tally
+  }
+}
+
+test "a device that restarts from its saved memory repeats its report" (seed: u32) {
+  var rng = random.new(seed)
+  for (question, answer) in one_of_each_scheme() {
+    var before = Respondent.new()
+    report = before.report(question, answer, rng.bytes(question.random_bytes_needed()))
+    var after = json.decode<Respondent>(json.encode(before))
+    expect after.report(question, answer, rng.bytes(question.random_bytes_needed())) == report
+  }
+}
+
+test "a report holds only the fingerprint and the reply" {
+  question = Question.single_choice("pet", ["cat", "dog"], 3)
+  var respondent = Respondent.new()
+  expect json.encode(respondent.report(question, :choice("dog"), [0; 8]))
+    == `{"fingerprint":"` + question.fingerprint + `","reply":{"direct":0}}`
+}
+
+const pet = `{"name":"pet","kind":{"single_choice":["cat","dog"]},"ratio":3}`
+
+test "a question that's read is checked like one that's declared" {
+  expect json.decode<Question>(pet) == Question.single_choice("pet", ["cat", "dog"], 3)
+  (good, bad) = each(
+    (`"dog"`, `"cat"`),
+    (`,"dog"`, ""),
+    ("3", "1"),
+    ("3", "3.0005"),
+    (`"single_choice":["cat","dog"]`, `"number":{"low":5,"high":5}`),
+  )
+
+  expect json.try_decode<Question>(pet.replace(good, bad)) is none
+}
+
+fn read_tally(question: Str, reports: Int, counts: [(Int, Int)]) -> Tally? {
+  listed = counts.map(((yes, no)) => "\{\"yes\":{yes},\"no\":{no}}").join(",")
+  json.try_decode<Tally>("\{\"question\":{question},\"reports\":{reports},\"counts\":[{listed}]}")
+}
+
+test "a tally that no reports could add up to can't be read" {
+  most = Int.max_value()
+  expect read_tally(pet, 3, [(1, 2), (2, 1)]) is not none
+  expect read_tally(pet, 3, [(3, 0)]) is none
+  expect read_tally(pet, 3, [(-1, 4), (4, -1)]) is none
+  expect read_tally(pet, 3, [(2, 1), (2, 1)]) is none
+  expect read_tally(pet, 3, [(1, 0), (2, 0)]) is none
+  expect read_tally(pet, most, [(most, most), (most, most)]) is none
+
+  pets = pet.replace("single", "multiple")
+  expect read_tally(pets, 3, [(1, 0), (1, 1)]) is not none
+  expect read_tally(pets, 3, [(1, 1), (1, 1)]) is none
+}
