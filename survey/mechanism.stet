@@ -3,6 +3,8 @@
 // Every chance here is a whole number of equally likely tickets, so no rounding of a float can make
 // a reply more telling than the declared ratio allows.
 
+part privacy, proofs/counting
+
 // How many times likelier a report may be under one true answer than under another. It's e^ε in the
 // terms of local differential privacy. At 1 a report would say nothing at all.
 pub type Ratio = Decimal(3) where it > 1
@@ -43,7 +45,15 @@ pub type Reply =
   | rounding(is_high: Bool)
 
 // A scheme, with the numbers that it needs for one question.
-internal data Mechanism { scheme: Scheme, options: Size, ratio: Ratio }
+internal type Mechanism {
+  internal readonly scheme: Scheme,
+  internal readonly options: Size,
+  internal readonly ratio: Ratio,
+}
+  claim 1 <= @options <= 1 << 48
+  // Direct is only used for a list that's short beside the ratio, so there are tickets to go
+  // around.
+  claim if @scheme is :direct { 2 <= @options and @options * ratio_scale <= 6 * @ratio.units }
 
 // Chooses the scheme whose estimates have the smaller variance, added up over all the options. That
 // sum doesn't depend on what people answer.
@@ -76,6 +86,15 @@ internal fn Mechanism.tickets_needed(self) -> Size {
 
 // How many tickets lead to each false statement. It's rounded up, which is toward more privacy.
 fn Mechanism.lie_tickets(self) -> Int {
+  spec others = if @scheme is :direct { @options - 1 } else { 1 }
+  spec honest = ticket_count - others * result
+
+  claim 0 < result < honest
+  claim honest * ratio_scale <= @ratio.units * result
+
+  // One ticket fewer would break the ratio, so no noise is wasted.
+  claim (honest + others) * ratio_scale > @ratio.units * (result - 1)
+
   lies = if @scheme is :direct { @options - 1 } else { 1 }
   weight = i128(@ratio.units) + lies * ratio_scale
   Int((i128(ticket_count) * ratio_scale + weight - 1) / weight)
@@ -92,6 +111,7 @@ internal fn Mechanism.accepts(self, truth: Truth) -> Bool {
 
 internal fn Mechanism.reply(self, truth: Truth, tickets: [Ticket]) -> Reply {
   require @accepts(truth), tickets.size == @tickets_needed()
+  claim every reply: Reply { @gives(truth, tickets, reply) == (reply == result) }
 
   yes = @yes_tickets()
   match truth {
@@ -112,6 +132,8 @@ internal fn Mechanism.reply(self, truth: Truth, tickets: [Ticket]) -> Reply {
 // Makes each ticket from the top 62 bits of the next eight bytes.
 internal fn tickets_from(random: [u8], count: Size) -> List<Ticket> {
   require count * bytes_per_ticket <= random.size
+  claim result.size == count
+  claim every at, ticket in result { ticket == random.load_le64(8 * at) / 4 }
 
   List.filled_by(count, at => Int(random.load_le64(at * bytes_per_ticket) >> 2))
 }
