@@ -3,7 +3,7 @@
 // Every chance here is a whole number of equally likely tickets, so no rounding of a float can make
 // a reply more telling than the declared ratio allows.
 
-part privacy, proofs/counting
+part noise, privacy, proofs/counting
 
 // How many times likelier a report may be under one true answer than under another. It's e^ε in the
 // terms of local differential privacy. At 1 a report would say nothing at all.
@@ -58,6 +58,13 @@ internal type Mechanism {
 // Chooses the scheme whose estimates have the smaller variance, added up over all the options. That
 // sum doesn't depend on what people answer.
 internal fn Mechanism.for_single_choice(options: OptionCount, ratio: Ratio) -> Mechanism {
+  claim result.options == options and result.ratio == ratio
+  claim if is_no_noisier(direct_odds(options, ratio), unary_odds(ratio), options) {
+    result.scheme is :direct
+  } else {
+    result.scheme is :unary
+  }
+
   // With k options and a ratio of r, direct wins when k² + 1 <= 3k + 2rk + r².
   k = i128(options) * ratio_scale
   r = i128(ratio.units)
