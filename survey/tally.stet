@@ -50,24 +50,68 @@ pub WrongKind is Shown {
 }
 
 pub fn Tally.new(take question: Question) -> Tally {
+  claim result.question == old question and result.reports == 0
+
   counts = List.filled(question.mechanism().options, Count { yes: 0, no: 0 })
   Tally { question, reports: 0, counts }
 }
 
 // Counts one report. One that's refused changes nothing.
 pub fn Tally.add(edit self, report: Report) fails TallyError {
+  spec is_same = report.fingerprint == (old @question).fingerprint
+
+  claim if not is_same { fails TallyError.different_settings }
+  claim succeeds
+    == (is_same
+      and @question.mechanism().could_give(report.reply)
+      and old @reports < Int.max_value())
+  claim if fails { identical(self, old self) }
+  claim if succeeds { @question == old @question and @reports == old @reports + 1 }
+  claim if succeeds {
+    every option, count in @counts {
+      is_counted(old @counts[option], report.reply.says(option), count)
+    }
+  }
+
   if report.fingerprint != @question.fingerprint { fail :different_settings }
   if not @question.mechanism().could_give(report.reply) { fail :malformed_report }
 
   @reports = @reports.checked_add(1) else fail :too_many_reports
   for option, edit count in @counts {
+    invariant if report.reply is :direct(named) {
+      @counts.sum(each => each.yes) == old @reports + Int(named < option)
+    }
+
+    invariant if report.reply is :spot_check(drawn, _) {
+      @counts.sum(each => each.yes + each.no) == old @reports + Int(drawn < option)
+    }
+
     is_yes = report.reply.says(option) else continue
     if is_yes { count.yes += 1 } else { count.no += 1 }
   }
 }
 
+spec fn is_counted(before: Count, said: Bool?, after: Count) -> Bool {
+  after.yes == before.yes + Int(said == true) and after.no == before.no + Int(said == false)
+}
+
 // Counts all of another tally's reports. A tally that's refused changes nothing.
 pub fn Tally.merge(edit self, other: Tally) fails TallyError {
+  claim if other.question != @question { fails TallyError.different_settings }
+  claim succeeds
+    == (other.question == @question and old @reports + other.reports <= Int.max_value())
+  claim if fails { identical(self, old self) }
+  claim if succeeds {
+    @question == old @question and @reports == old @reports + other.reports
+  }
+
+  claim if succeeds {
+    every option, count in @counts {
+      count.yes == old @counts[option].yes + other.counts[option].yes
+        and count.no == old @counts[option].no + other.counts[option].no
+    }
+  }
+
   if other.question != @question { fail :different_settings }
 
   @reports = @reports.checked_add(other.reports) else fail :too_many_reports
