@@ -61,12 +61,16 @@ pub QuestionError is Shown {
 // Declares a question whose answer is exactly one of the options.
 pub fn Question.single_choice(name: Str, options: [Str], ratio: Ratio) -> Question
     fails QuestionError {
+  claim if succeeds { result.ratio == ratio }
+
   Question.declared(Declaration { name, kind: :single_choice(owned(options)), ratio })
 }
 
 // Declares a question whose answer is any number of the options, even none.
 pub fn Question.multiple_choice(name: Str, options: [Str], ratio: Ratio) -> Question
     fails QuestionError {
+  claim if succeeds { result.ratio == ratio }
+
   Question.declared(Declaration { name, kind: :multiple_choice(owned(options)), ratio })
 }
 
@@ -74,12 +78,16 @@ pub fn Question.multiple_choice(name: Str, options: [Str], ratio: Ratio) -> Ques
 // distance between them, so keep them as close as the real answers allow.
 pub fn Question.number(name: Str, low: Int, high: Int, ratio: Ratio) -> Question
     fails QuestionError {
+  claim if succeeds { result.ratio == ratio }
+
   Question.declared(Declaration { name, kind: :number(Bounds { low, high }), ratio })
 }
 
 fn owned(options: [Str]) -> List<Text> { options.map(option => Text(option)) }
 
 fn Question.declared(take declaration: Declaration) -> Question {
+  claim if succeeds { result.stand_in() == old declaration }
+
   match declaration.kind {
     :single_choice(options) | :multiple_choice(options) => check_options(options)
     :number(bounds) => if bounds.low >= bounds.high { fail QuestionError.bad_bounds }
@@ -109,6 +117,11 @@ fn fingerprint_of(declaration: Declaration) -> Text {
 }
 
 internal fn Question.mechanism(self) -> Mechanism {
+  claim result.ratio == @ratio
+  claim if @kind is :single_choice(options) {
+    result == Mechanism.for_single_choice(options.size, @ratio)
+  }
+
   match @kind {
     :single_choice(options) => Mechanism.for_single_choice(options.size, @ratio)
     :multiple_choice(options) => Mechanism.for_multiple_choice(options.size, @ratio)
@@ -126,6 +139,8 @@ pub fn Question.random_bytes_needed(self) -> Int {
 
 // Returns none if the question doesn't allow this answer.
 internal fn Question.truth_of(self, answer: Answer) -> Truth? {
+  claim if result is some(truth) { @mechanism().accepts(truth) }
+
   match (@kind, answer) {
     (:single_choice(options), :choice(chosen)) => :choice(try options.find(chosen))
     (:multiple_choice(options), :choices(chosen)) => {

@@ -35,6 +35,32 @@ pub fn Respondent.new() -> Respondent { Respondent { replies: Map() } }
 // Anyone who knows or can guess them can undo the randomizing.
 pub fn Respondent.report(edit self, question: Question, answer: Answer, random: [u8]) -> Report
     fails AnswerError {
+  spec key = question.truth_of(answer)
+    .map(known => Asked { fingerprint: question.fingerprint, truth: known })
+  spec earlier = (old self).remembered(question, answer)
+  spec has_enough = random.size >= question.random_bytes_needed()
+
+  claim succeeds == (key is not none and (earlier is not none or has_enough))
+  claim if fails { identical(self, old self) }
+  claim if succeeds {
+    result.fingerprint == question.fingerprint and @remembered(question, answer) == result.reply
+  }
+
+  claim if earlier is some(reply) {
+    succeeds and result.reply == reply and identical(self, old self)
+  }
+
+  claim every other: Asked {
+    key == other or @replies.get(other) == (old @replies).get(other)
+  }
+
+  // A new reply is the one that the privacy proof counts for these random bytes.
+  claim if succeeds and earlier is none {
+    question.truth_of(answer) is some(known)
+      and question.mechanism()
+        .gives(known, tickets_from(random, question.mechanism().tickets_needed()), result.reply)
+  }
+
   truth = question.truth_of(answer) else fail :not_allowed
   asked = Asked { fingerprint: question.fingerprint, truth }
   if @replies.get(asked) is some(reply) { return Report { fingerprint: asked.fingerprint, reply } }
@@ -46,4 +72,8 @@ pub fn Respondent.report(edit self, question: Question, answer: Answer, random: 
   reply = mechanism.reply(truth, tickets_from(random, mechanism.tickets_needed()))
   @replies[asked] = reply
   Report { fingerprint: question.fingerprint, reply }
+}
+
+internal spec fn Respondent.remembered(self, question: Question, answer: Answer) -> Reply? {
+  @replies.get(Asked { fingerprint: question.fingerprint, truth: try question.truth_of(answer) })
 }

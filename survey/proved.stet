@@ -1,0 +1,74 @@
+// Laws about several calls. This file is only here for its proofs, and users can't import it.
+
+import ./mechanism { Reply, ratio_holds }
+import ./question { Answer, Question }
+import ./report { Report }
+import ./respondent { Respondent }
+import ./tally { Tally }
+
+// For any question, no reply is likelier under one allowed answer than under another by more than
+// the ratio that was declared, which is in thousandths here.
+pub proof fn every_report_is_deniable(question: Question, a: Answer, b: Answer, reply: Reply) {
+  claim if question.truth_of(a) is some(truth_a) and question.truth_of(b) is some(truth_b) {
+    1000 * question.mechanism().ways(truth_a, reply)
+      <= question.ratio.units * question.mechanism().ways(truth_b, reply)
+  }
+
+  truth_a = question.truth_of(a) else return
+  truth_b = question.truth_of(b) else return
+  ratio_holds(question.mechanism(), truth_a, truth_b, reply)
+}
+
+pub data Ask { question: Question, answer: Answer, random: List<u8> }
+
+// An answer gets the same report again, with any random bytes, and whatever was asked in between.
+pub fn asking_again_teaches_nothing(
+  edit respondent: Respondent,
+  ask: Ask,
+  between: [Ask],
+  new_random: [u8],
+) -> Bool {
+  claim succeeds and result
+
+  first = respondent.report(ask.question, ask.answer, ask.random) catch _ { return true }
+  for other in between {
+    invariant respondent.remembered(ask.question, ask.answer) == first.reply
+
+    _ = respondent.report(other.question, other.answer, other.random) catch _ { continue }
+  }
+
+  respondent.report(ask.question, ask.answer, new_random) == first
+}
+
+// It makes no difference whether a report is counted before or after a merge. So however reports
+// are split among tallies, merging those gives the tally of them all.
+pub fn adding_commutes_with_merging(first: Tally, second: Tally, report: Report) -> Bool {
+  claim if succeeds { result }
+
+  var merged_then_added = copy first
+  merged_then_added.merge(second)
+  merged_then_added.add(report)
+
+  var added_then_merged = copy first, with_report = copy second
+  with_report.add(report)
+  added_then_merged.merge(with_report)
+
+  merged_then_added == added_then_merged
+}
+
+pub fn merging_ignores_order(first: Tally, second: Tally) -> Bool {
+  claim if succeeds { result }
+
+  var forward = copy first, backward = copy second
+  forward.merge(second)
+  backward.merge(first)
+  forward == backward
+}
+
+pub fn merging_an_empty_tally_changes_nothing(tally: Tally) -> Bool {
+  claim succeeds and result
+
+  var merged = copy tally
+  merged.merge(Tally.new(tally.question))
+  merged == tally
+}
