@@ -2,6 +2,9 @@
 
 pub module
 
+// A collector is given reports and tallies by strangers.
+must not panic
+
 import ./survey/binomial
 import ./survey/estimate
 import ./survey/mechanism

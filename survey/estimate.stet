@@ -22,6 +22,8 @@ internal data Count { yes: Int, no: Int }
 
 // Estimates the share of people for whom a yes would have been the truth.
 internal fn true_share(count: Count, yes_tickets: YesTickets, z: F64) -> Estimate? {
+  proved require count.yes >= 0, count.no >= 0, count.yes + count.no <= Int.max_value()
+
   if count.yes + count.no == 0 { return none }
   trials = F64(count.yes + count.no)
   observed = F64(count.yes) / trials

@@ -157,6 +157,8 @@ internal fn Mechanism.could_give(self, reply: Reply) -> Bool {
 
 // Whether the reply says yes to an option, or none if it doesn't mention it.
 internal fn Reply.says(self, option: Size) -> Bool? {
+  proved require if self is :unary(flags) { option < flags.size }
+
   match self {
     :direct(named) => named == option
     :unary(flags) => flags[option]
@@ -166,7 +168,7 @@ internal fn Reply.says(self, option: Size) -> Bool? {
 }
 
 // How many tickets make a reply say yes to an option, when that's false and when it's true.
-internal data YesTickets { if_false: Int, if_true: Int }
+internal data YesTickets { if_false: Int, if_true: Int } where 0 < if_false < if_true < ticket_count
 
 fn YesTickets.given(self, is_true: Bool) -> Int {
   if is_true { @if_true } else { @if_false }

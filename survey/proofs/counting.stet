@@ -111,6 +111,13 @@ proof fn direct_ratio(m: Mechanism, a: Truth, b: Truth, reply: Reply) {
 
   direct_factor(m, a, reply)
   direct_factor(m, b, reply)
+
+  // Each count is one of two, and the larger of those is within the ratio of the smaller.
+  yes = m.yes_tickets()
+  prove m.product(a, reply, 0) == m.factor(a, reply, 0) <= yes.if_true
+  prove m.product(b, reply, 0) == m.factor(b, reply, 0) >= yes.if_false
+  prove yes.if_true * ratio_scale <= yes.if_false * m.ratio.units
+  mul_monotonic(yes.if_false, m.product(b, reply, 0), m.ratio.units)
 }
 
 proof fn rounding_ratio(m: Mechanism, a: Truth, b: Truth, reply: Reply) {
