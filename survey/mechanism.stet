@@ -18,7 +18,7 @@ internal const bytes_per_ticket = 8
 // One random draw.
 internal type Ticket = Int where 0 <= it < ticket_count
 
-internal type OptionCount = Size where 2 <= it <= 1 << 48
+internal type OptionCount = Size where 1 <= it <= 1 << 48
 
 // A way to randomize an answer.
 pub type Scheme =
@@ -47,10 +47,9 @@ pub type Reply =
 // A scheme, with the numbers that it needs for one question.
 internal type Mechanism {
   internal readonly scheme: Scheme,
-  internal readonly options: Size,
+  internal readonly options: OptionCount,
   internal readonly ratio: Ratio,
 }
-  claim 1 <= @options <= 1 << 48
   // Direct is only used for a list that's short beside the ratio, so there are tickets to go
   // around.
   claim if @scheme is :direct { 2 <= @options and @options * ratio_scale <= 6 * @ratio.units }
@@ -58,6 +57,7 @@ internal type Mechanism {
 // Chooses the scheme whose estimates have the smaller variance, added up over all the options. That
 // sum doesn't depend on what people answer.
 internal fn Mechanism.for_single_choice(options: OptionCount, ratio: Ratio) -> Mechanism {
+  require options >= 2
   claim result.options == options and result.ratio == ratio
   claim if is_no_noisier(direct_odds(options, ratio), unary_odds(ratio), options) {
     result.scheme is :direct

@@ -42,7 +42,12 @@ expect Mechanism.for_single_choice(9, 3).scheme == :direct
 expect Mechanism.for_single_choice(10, 3).scheme == :unary
 
 test "any settings leave the truth likelier than a lie" (options: OptionCount, ratio: Ratio) {
-  mechanism = Mechanism.for_single_choice(options, ratio)
+  mechanism = if options == 1 {
+    Mechanism.for_multiple_choice(options, ratio)
+  } else {
+    Mechanism.for_single_choice(options, ratio)
+  }
+
   outcomes = if mechanism.scheme is :direct { options } else { 2 }
   expect 0 < i128(mechanism.lie_tickets()) * outcomes < ticket_count
 }

@@ -27,7 +27,8 @@ pub type Question {
   pub readonly fingerprint: Text,
 }
   claim match @kind {
-    :single_choice(options) | :multiple_choice(options) => options.size >= 2
+    :single_choice(options) => options.size >= 2
+    :multiple_choice(options) => options.size >= 1
     :number(bounds) => bounds.low < bounds.high
   }
 
@@ -39,7 +40,7 @@ pub Question is Json
 pub Question is StandIn {
   fn stand_in(self) -> Declaration { Declaration { name: @name, kind: @kind, ratio: @ratio } }
 
-  rejection = "must have two or more different options, or a low bound below its high bound"
+  rejection = "must have enough options and no repeats, or a low bound below its high bound"
 
   fn from_stand_in(take declaration: Declaration) -> Question? {
     Question.declared(declaration) catch _ { none }
@@ -51,7 +52,7 @@ pub type QuestionError = too_few_options | repeated_option(Text) | bad_bounds
 pub QuestionError is Shown {
   fn text(self) -> Text {
     match self {
-      :too_few_options => "a question needs at least two options"
+      :too_few_options => "a single choice needs at least two options, and a multiple choice one"
       :repeated_option(option) => "the option \"{option}\" is listed twice"
       :bad_bounds => "a number's low bound has to be less than its high bound"
     }
@@ -89,7 +90,8 @@ fn Question.declared(take declaration: Declaration) -> Question {
   claim if succeeds { result.stand_in() == old declaration }
 
   match declaration.kind {
-    :single_choice(options) | :multiple_choice(options) => check_options(options)
+    :single_choice(options) => check_options(options, fewest: 2)
+    :multiple_choice(options) => check_options(options, fewest: 1)
     :number(bounds) => if bounds.low >= bounds.high { fail QuestionError.bad_bounds }
   }
 
@@ -98,8 +100,8 @@ fn Question.declared(take declaration: Declaration) -> Question {
   Question { name, kind, ratio, fingerprint }
 }
 
-fn check_options(options: [Text]) {
-  if options.size < 2 { fail QuestionError.too_few_options }
+fn check_options(options: [Text], fewest: Size) {
+  if options.size < fewest { fail QuestionError.too_few_options }
 
   var seen = Set<Str>()
   for option in options {

@@ -1,8 +1,9 @@
-test "a question needs two or more different options" {
+test "a question needs enough options, and no repeats" {
   expect Question.single_choice("q", [], 3) fails :too_few_options
   expect Question.single_choice("q", ["a"], 3) fails :too_few_options
   expect Question.single_choice("q", ["a", "b", "a"], 3) fails :repeated_option("a")
-  expect Question.multiple_choice("q", ["a"], 3) fails :too_few_options
+  expect Question.multiple_choice("q", [], 3) fails :too_few_options
+  expect Question.multiple_choice("q", ["a"], 3).scheme() == :spot_check
   expect Question.multiple_choice("q", ["a", "a"], 3) fails :repeated_option("a")
 }
 

@@ -9,6 +9,7 @@ fn one_of_each_scheme() -> List<(Question, Answer)> {
     (Question.single_choice("pet", ["cat", "dog"], 3), :choice("dog")),
     (Question.single_choice("day", ["mo", "tu", "we", "th", "fr", "sa", "su"], 1.5), :choice("fr")),
     (Question.multiple_choice("pets", ["cat", "dog"], 3), :choices(["cat"])),
+    (Question.multiple_choice("smoker", ["yes"], 3), :choices([])),
     (Question.number("age", 18, 99, 3), :number(40)),
   ]
 }
