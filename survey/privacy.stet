@@ -50,7 +50,10 @@ internal proof fn ratio_holds(mechanism: Mechanism, a: Truth, b: Truth, reply: R
   require mechanism.accepts(a), mechanism.accepts(b)
   claim mechanism.ways(a, reply) * ratio_scale <= mechanism.ways(b, reply) * mechanism.ratio.units
 
+  // Under each answer, the count is a product with a factor for each ticket.
   ways_multiply(mechanism, a, reply, [], mechanism.tickets_needed())
+
+  // The two products are then compared, scheme by scheme.
   ways_multiply(mechanism, b, reply, [], mechanism.tickets_needed())
   if not mechanism.could_give(reply) { return }
   match mechanism.scheme {

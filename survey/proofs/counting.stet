@@ -33,7 +33,6 @@ proof fn ways_multiply(m: Mechanism, truth: Truth, reply: Reply, drawn: [Int], l
       == if m.allows(truth, reply, at, ticket) { rest } else { 0 }
   } by {
     ways_multiply(m, truth, reply, drawn + [ticket], left - 1)
-    gives_one_more(m, truth, reply, drawn, ticket)
   }
 
   sum_of_equal_terms(
@@ -42,11 +41,6 @@ proof fn ways_multiply(m: Mechanism, truth: Truth, reply: Reply, drawn: [Int], l
     ticket => m.allows(truth, reply, at, ticket),
     ticket => m.ways_after(truth, reply, drawn + [ticket], left - 1),
   )
-}
-
-proof fn gives_one_more(m: Mechanism, truth: Truth, reply: Reply, drawn: [Int], ticket: Int) {
-  claim m.gives(truth, drawn + [ticket], reply)
-    == (m.gives(truth, drawn, reply) and m.allows(truth, reply, drawn.size, ticket))
 }
 
 proof fn sum_of_equal_terms(xs: [Int], term: Int, has_term: fn(Int) -> Bool, f: fn(Int) -> Int) {
@@ -109,14 +103,22 @@ proof fn direct_ratio(m: Mechanism, a: Truth, b: Truth, reply: Reply) {
   require m.scheme is :direct, m.accepts(a), m.accepts(b), m.could_give(reply)
   claim m.product(a, reply, 0) * ratio_scale <= m.product(b, reply, 0) * m.ratio.units
 
-  direct_factor(m, a, reply)
-  direct_factor(m, b, reply)
-
-  // Each count is one of two, and the larger of those is within the ratio of the smaller.
   yes = m.yes_tickets()
-  prove m.product(a, reply, 0) == m.factor(a, reply, 0) <= yes.if_true
-  prove m.product(b, reply, 0) == m.factor(b, reply, 0) >= yes.if_false
+
+  // A reply has at most the true option's tickets.
+  prove m.product(a, reply, 0) == m.factor(a, reply, 0) <= yes.if_true by {
+    direct_factor(m, a, reply)
+  }
+
+  // It has at least a false option's.
+  prove m.product(b, reply, 0) == m.factor(b, reply, 0) >= yes.if_false by {
+    direct_factor(m, b, reply)
+  }
+
+  // Those two are within the ratio.
   prove yes.if_true * ratio_scale <= yes.if_false * m.ratio.units
+
+  // More tickets under b only help.
   mul_monotonic(yes.if_false, m.product(b, reply, 0), m.ratio.units)
 }
 
