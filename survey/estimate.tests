@@ -131,3 +131,13 @@ test "a number has no shares, and a choice has no mean" {
   expect numbers.shares() fails WrongKind {}
   expect yes_or_no_tally(1, 1).mean() fails WrongKind {}
 }
+
+test "a question with 50,000 options goes from answer to estimate" {
+  var rng = random.new(1), tally = Tally.new(single_choice(50_000, 1000))
+  for _ in 0..40 {
+    tally.add(first_report(tally.question, :choice("0"), edit rng))
+  }
+
+  shares = tally.shares()
+  expect shares.size == 50_000 and first(shares).low > 0.3
+}
