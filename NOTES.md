@@ -6,6 +6,10 @@
   and each different answer or question spends the ratio again. The package keeps no overall budget.
 - **Who makes sure that a person is counted once?** The program that collects. A report doesn't say
   who sent it, so a tally can't tell a repeated report from a second person's.
+- **Is the choice of scheme meant for every kind of question?** Only a single choice has two schemes.
+  A multiple choice's other candidate, a yes or no to every option, only wins at ratios of about 20
+  and up, which hardly protect anyone. A number is estimated as a mean and a sum. For the shares of
+  its values, ask a single choice of ranges.
 
 ## Rules that must always hold
 1. Whatever my device sends, it's at most the declared ratio likelier under my true answer than
@@ -15,3 +19,20 @@
 4. A report or a tally that was made under other settings is refused, and changes nothing.
 5. My single choice goes through whichever of the two schemes has less noise for that many options.
 6. Estimates aren't biased, and an error range holds the truth at least as often as it says.
+
+## Other rules
+- A question's settings are its name, its kind, its ratio, and its bounds or its options in order.
+  Texts are compared byte for byte, so a reworded question is a different one.
+- A single choice needs two options and a multiple choice needs one, with none listed twice. A
+  number's low bound is less than its high bound, and both are allowed as answers.
+- Numbers are whole. For fractions, ask in a smaller unit, such as cents.
+- An answer that the question doesn't allow is refused, and a number is never moved into range. The
+  failure doesn't quote the answer.
+- A multiple choice may be answered with no options. Their order and repeats don't matter.
+- Every earlier answer is remembered, so going back to one gets its first report.
+- A remembered report needs no random bytes. A new one is refused if there are too few, and ignores
+  any extra.
+- A report whose reply doesn't fit its question's scheme or options is refused.
+- Asking a choice for its mean, or a number for its shares, fails.
+- The confidence is for each range by itself, and not for all of a question's ranges together.
+- A fingerprint stays the same between releases, unless the schemes change.
