@@ -131,6 +131,19 @@ proof fn rounding_ratio(m: Mechanism, a: Truth, b: Truth, reply: Reply) {
   :rounding(is_high) = reply else return
   coin_factor(m, a, reply, 0, m.yes_tickets().at_level(level_a), is_high)
   coin_factor(m, b, reply, 0, m.yes_tickets().at_level(level_b), is_high)
+  yes = m.yes_tickets()
+
+  // No number gives a reply more tickets than the nearer end of the range does.
+  prove m.product(a, reply, 0) == m.factor(a, reply, 0) <= yes.if_true
+
+  // Nor does any give it fewer than the farther end.
+  prove m.product(b, reply, 0) == m.factor(b, reply, 0) >= yes.if_false
+
+  // The two ends are within the ratio.
+  prove yes.if_true * ratio_scale <= yes.if_false * m.ratio.units
+
+  // More tickets under b only help.
+  mul_monotonic(yes.if_false, m.product(b, reply, 0), m.ratio.units)
 }
 
 proof fn spot_check_ratio(m: Mechanism, a: Truth, b: Truth, reply: Reply) {
