@@ -46,12 +46,27 @@ internal fn true_share(count: Count, yes_tickets: YesTickets, z: F64) -> Estimat
 // Returns 0 at `from` and 1 at `to`.
 fn position(x: F64, from: F64, to: F64) -> F64 { (x - from) / (to - from) }
 
-// Moves an estimate to a scale where 0 is `start` and 1 is `start + width`.
-internal fn Estimate.stretched(self, start: F64, width: F64) -> Estimate {
+// Moves a share to a scale where 0 is `start` and 1 is `end`.
+internal fn Estimate.stretched(self, start: F64, end: F64) -> Estimate {
   Estimate {
-    value: start + @value * width,
-    low: start + @low * width,
-    high: start + @high * width,
-    unbiased: start + @unbiased * width,
+    value: point_between(start, end, @value),
+    low: point_between(start, end, @low),
+    high: point_between(start, end, @high),
+    unbiased: start + @unbiased * (end - start),
+  }
+}
+
+// `end - start` may be rounded, so adding it back to `start` could miss `end` on either side.
+fn point_between(start: F64, end: F64, share: F64) -> F64 {
+  if share >= 1.0 { end } else { min(start + share * (end - start), end) }
+}
+
+// Turns an estimate for the average person into one for all of them together.
+internal fn Estimate.times(self, people: F64) -> Estimate {
+  Estimate {
+    value: @value * people,
+    low: @low * people,
+    high: @high * people,
+    unbiased: @unbiased * people,
   }
 }

@@ -141,3 +141,39 @@ test "a question with 50,000 options goes from answer to estimate" {
   shares = tally.shares()
   expect shares.size == 50_000 and first(shares).low > 0.3
 }
+
+fn number_tally(low: Int, high: Int, highs: Int, lows: Int, ratio: Ratio = 3) -> Tally {
+  var tally = Tally.new(Question.number("q", low, high, ratio))
+  for at in 0..highs + lows {
+    tally.add(Report {
+      fingerprint: tally.question.fingerprint,
+      reply: :rounding(is_high: at < highs),
+    })
+  }
+
+  tally
+}
+
+// These bounds are further apart than an F64 can say exactly.
+test "if everyone gives a bound as their answer, the mean is that bound" {
+  (far, near) = each((-9_007_199_254_740_993, 2), (Int.min_value(), 100), (Int.min_value(), -1))
+  top = number_tally(far, near, highs: 75, lows: 25).mean() else panic("no mean")
+  expect top.value == F64(near) and top.high == F64(near)
+
+  bottom = number_tally(near, -(far + 1), highs: 25, lows: 75).mean() else panic("no mean")
+  expect bottom.value == F64(near) and bottom.low == F64(near)
+}
+
+test "a mean's range is within the bounds and holds its value" (
+  a: Int,
+  b: Int,
+  highs: u8,
+  lows: u8,
+  ratio: Ratio,
+  sure: Confidence,
+) {
+  if a == b { return }
+  (low, high) = (min(a, b), max(a, b))
+  mean = number_tally(low, high, Int(highs) + 1, lows, ratio).mean(sure) else panic("no mean")
+  expect F64(low) <= mean.low <= mean.value <= mean.high <= F64(high) and mean.unbiased.is_finite()
+}

@@ -11,7 +11,7 @@ pub type Kind = single_choice(List<Text>) | multiple_choice(List<Text>) | number
 // Both ends are allowed.
 pub data Bounds { low: Int, high: Int }
 
-internal fn Bounds.width(self) -> i128 { i128(@high) - @low }
+fn Bounds.width(self) -> i128 { i128(@high) - @low }
 
 // A person's true answer. The order of several choices doesn't matter, and nor do repeats.
 pub type Answer = choice(Text) | choices(List<Text>) | number(Int)

@@ -142,7 +142,7 @@ fn Tally.option_estimates(self, confidence: Confidence, scale: F64) -> List<Opti
   z = z_score(confidence)
   List.filled_by(options.size, at => OptionEstimate {
     option: options[at],
-    estimate: true_share(@counts[at], yes_tickets, z).map(share => share.stretched(0.0, scale)),
+    estimate: true_share(@counts[at], yes_tickets, z).map(share => share.times(scale)),
   })
 }
 
@@ -150,10 +150,10 @@ fn Tally.option_estimates(self, confidence: Confidence, scale: F64) -> List<Opti
 pub fn Tally.mean(self, confidence: Confidence = 0.95) -> Estimate? fails WrongKind {
   :number(bounds) = @question.kind else fail WrongKind {}
   share = try true_share(@counts[0], @question.mechanism().yes_tickets(), z_score(confidence))
-  share.stretched(F64(bounds.low), F64(bounds.width()))
+  share.stretched(F64(bounds.low), F64(bounds.high))
 }
 
 // Estimates the sum of people's numbers. Returns none if there are no reports.
 pub fn Tally.sum(self, confidence: Confidence = 0.95) -> Estimate? fails WrongKind {
-  @mean(confidence).map(mean => mean.stretched(0.0, F64(@reports)))
+  @mean(confidence).map(mean => mean.times(F64(@reports)))
 }
