@@ -19,6 +19,14 @@ pub proof fn every_report_is_deniable(question: Question, a: Answer, b: Answer, 
   ratio_holds(question.mechanism(), truth_a, truth_b, reply)
 }
 
+// The same choices in another order, or repeated, are an unchanged answer. Any others are a changed
+// one, so they never get a report that was made for something else.
+pub proof fn only_the_ticks_matter(question: Question, a: List<Text>, b: List<Text>) {
+  require question.allows(:choices(a)), question.allows(:choices(b))
+  claim (question.truth_of(:choices(a)) == question.truth_of(:choices(b)))
+    == (a.all(option => b.has(option)) and b.all(option => a.has(option)))
+}
+
 pub data Ask { question: Question, answer: Answer, random: List<u8> }
 
 // An answer gets the same report again, with any random bytes, and whatever was asked in between.

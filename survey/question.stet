@@ -141,7 +141,8 @@ pub fn Question.random_bytes_needed(self) -> Int {
 
 // Returns none if the question doesn't allow this answer.
 internal fn Question.truth_of(self, answer: Answer) -> Truth? {
-  claim if result is some(truth) { @mechanism().accepts(truth) }
+  claim (result is not none) == @allows(answer)
+  claim if result is some(truth) { @mechanism().accepts(truth) and @means(answer, truth) }
 
   match (@kind, answer) {
     (:single_choice(options), :choice(chosen)) => :choice(try options.find(chosen))
@@ -155,5 +156,31 @@ internal fn Question.truth_of(self, answer: Answer) -> Truth? {
       :number(Int((i128(number) - bounds.low) * ticket_count / bounds.width()))
     }
     else => none
+  }
+}
+
+// Whether the answer is of the question's kind, and keeps to its options or its bounds.
+internal spec fn Question.allows(self, answer: Answer) -> Bool {
+  match (@kind, answer) {
+    (:single_choice(options), :choice(chosen)) => options.has(chosen)
+    (:multiple_choice(options), :choices(chosen)) => every option in chosen { options.has(option) }
+    (:number(bounds), :number(number)) => bounds.low <= number <= bounds.high
+    else => false
+  }
+}
+
+// Whether the truth says just what the answer does.
+internal spec fn Question.means(self, answer: Answer, truth: Truth) -> Bool {
+  match (@kind, answer, truth) {
+    (:single_choice(options), :choice(chosen), :choice(at)) =>
+      at < options.size and options[at] == chosen
+    (:multiple_choice(options), :choices(chosen), :choices(ticks)) => ticks.size == options.size
+      and every at, option in options { ticks[at] == chosen.has(option) }
+
+    // The level is the number's fraction of the way from low to high, rounded down.
+    (:number(bounds), :number(number), :number(level)) => level * (bounds.high - bounds.low)
+      <= (number - bounds.low) * ticket_count
+      < (level + 1) * (bounds.high - bounds.low)
+    else => false
   }
 }
