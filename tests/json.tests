@@ -36,6 +36,25 @@ test "a device that restarts from its saved memory repeats its report" (seed: u3
   }
 }
 
+// The first release wrote these, for one person's answers to `one_of_each_scheme`. Don't write them
+// again to mend this test: a device that can't find its old report sends a second one.
+const first_respondent: [u8] = embed "first_release/respondent.json"
+const first_reports: [u8] = embed "first_release/reports.json"
+const first_tallies: [u8] = embed "first_release/tallies.json"
+
+test "what the first release saved and sent still means the same" {
+  var respondent = json.decode<Respondent>(first_respondent)
+  reports = json.decode<List<Report>>(first_reports)
+  tallies = json.decode<List<Tally>>(first_tallies)
+  for at, (question, answer) in one_of_each_scheme() {
+    expect respondent.report(question, answer, []) == reports[at]
+
+    var tally = Tally.new(question)
+    tally.add(reports[at])
+    expect tally == tallies[at]
+  }
+}
+
 test "a report holds only the fingerprint and the reply" {
   question = Question.single_choice("pet", ["cat", "dog"], 3)
   var respondent = Respondent.new()
