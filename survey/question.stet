@@ -26,11 +26,15 @@ pub type Question {
   // A hash of the other fields. A report carries it, to show what settings it was made under.
   pub readonly fingerprint: Text,
 }
-  claim match @kind {
-    :single_choice(options) => options.size >= 2
-    :multiple_choice(options) => options.size >= 1
+  claim is_sound(@kind)
+
+spec fn is_sound(kind: Kind) -> Bool {
+  match kind {
+    :single_choice(options) => options.size >= 2 and options.all_distinct(option => option)
+    :multiple_choice(options) => options.size >= 1 and options.all_distinct(option => option)
     :number(bounds) => bounds.low < bounds.high
   }
+}
 
 pub Question is Equal
 pub Question is Json
@@ -43,6 +47,9 @@ pub Question is StandIn {
   rejection = "must have enough options and no repeats, or a low bound below its high bound"
 
   fn from_stand_in(take declaration: Declaration) -> Question? {
+    claim (result is not none) == is_sound((old declaration).kind)
+    claim if result is some(question) { question.stand_in() == old declaration }
+
     Question.declared(declaration) catch _ { none }
   }
 }
@@ -62,7 +69,11 @@ pub QuestionError is Shown {
 // Declares a question whose answer is exactly one of the options.
 pub fn Question.single_choice(name: Str, options: [Str], ratio: Ratio) -> Question
     fails QuestionError {
-  claim if succeeds { result.ratio == ratio }
+  claim succeeds == (options.size >= 2 and options.all_distinct(option => option))
+  claim if succeeds { result.name == name and result.ratio == ratio }
+  claim if succeeds {
+    result.kind is :single_choice(listed) and are_same(listed, options)
+  }
 
   Question.declared(Declaration { name, kind: :single_choice(owned(options)), ratio })
 }
@@ -70,7 +81,11 @@ pub fn Question.single_choice(name: Str, options: [Str], ratio: Ratio) -> Questi
 // Declares a question whose answer is any number of the options, even none.
 pub fn Question.multiple_choice(name: Str, options: [Str], ratio: Ratio) -> Question
     fails QuestionError {
-  claim if succeeds { result.ratio == ratio }
+  claim succeeds == (options.size >= 1 and options.all_distinct(option => option))
+  claim if succeeds { result.name == name and result.ratio == ratio }
+  claim if succeeds {
+    result.kind is :multiple_choice(listed) and are_same(listed, options)
+  }
 
   Question.declared(Declaration { name, kind: :multiple_choice(owned(options)), ratio })
 }
@@ -79,15 +94,23 @@ pub fn Question.multiple_choice(name: Str, options: [Str], ratio: Ratio) -> Ques
 // distance between them, so keep them as close as the real answers allow.
 pub fn Question.number(name: Str, low: Int, high: Int, ratio: Ratio) -> Question
     fails QuestionError {
-  claim if succeeds { result.ratio == ratio }
+  claim succeeds == (low < high)
+  claim if succeeds { result.name == name and result.ratio == ratio }
+  claim if succeeds { result.kind == :number(Bounds { low, high }) }
 
   Question.declared(Declaration { name, kind: :number(Bounds { low, high }), ratio })
 }
 
 fn owned(options: [Str]) -> List<Text> { options.map(option => Text(option)) }
 
+spec fn are_same(listed: [Text], options: [Str]) -> Bool {
+  listed.size == options.size and every at, option in options { listed[at] == option }
+}
+
 fn Question.declared(take declaration: Declaration) -> Question {
+  claim succeeds == is_sound((old declaration).kind)
   claim if succeeds { result.stand_in() == old declaration }
+  claim if succeeds { result.fingerprint == fingerprint_of(old declaration) }
 
   match declaration.kind {
     :single_choice(options) => check_options(options, fewest: 2)
@@ -101,10 +124,16 @@ fn Question.declared(take declaration: Declaration) -> Question {
 }
 
 fn check_options(options: [Text], fewest: Size) {
+  claim succeeds == (options.size >= fewest and options.all_distinct(option => option))
+
   if options.size < fewest { fail QuestionError.too_few_options }
 
   var seen = Set<Str>()
-  for option in options {
+  for at, option in options {
+    invariant every text: Str {
+      seen.has(text) == any before in 0..at { options[before] == text }
+    }
+
     if seen.has(option) { fail QuestionError.repeated_option(option) }
     seen.add(option)
   }
@@ -115,7 +144,16 @@ fn check_options(options: [Text], fewest: Size) {
 const fingerprint_prefix = "deniable 1 "
 
 fn fingerprint_of(declaration: Declaration) -> Text {
-  codec.hex(sha256.sha256(fingerprint_prefix + json.encode(declaration)))
+  codec.hex(sha256.sha256(settings_text(declaration)))
+}
+
+fn settings_text(declaration: Declaration) -> Text { fingerprint_prefix + json.encode(declaration) }
+
+// The hashed text leaves no setting out, so only a SHA-256 collision could confuse two questions.
+internal proof fn settings_are_told_apart(a: Declaration, b: Declaration) {
+  claim if settings_text(a) == settings_text(b) {
+    json.try_decode<Declaration>(json.encode(a)) == a and a == b
+  }
 }
 
 internal fn Question.mechanism(self) -> Mechanism {
