@@ -3,7 +3,7 @@
 // Every chance here is a whole number of equally likely tickets, so no rounding of a float can make
 // a reply more telling than the declared ratio allows.
 
-part noise, privacy, proofs/counting
+part fairness, noise, privacy, proofs/counting
 
 // How many times likelier a report may be under one true answer than under another. It's e^ε in the
 // terms of local differential privacy. At 1 a report would say nothing at all.

@@ -61,6 +61,16 @@ proof fn count_runs(end: Int, from: Int, to: Int, tail: Int, is_in: fn(Int) -> B
   if end > 0 { count_runs(end - 1, from, to, tail, is_in) }
 }
 
+// Counts the numbers below `end` that leave this remainder.
+proof fn count_remainders(end: Int, divisor: Int, remainder: Int, is_in: fn(Int) -> Bool) {
+  require 0 <= end, 0 <= remainder < divisor
+  require every x in 0..end { is_in(x) == (x % divisor == remainder) }
+  decreases end
+  claim range_list(0, end).count(is_in) == end / divisor + Int(remainder < end % divisor)
+
+  if end > 0 { count_remainders(end - 1, divisor, remainder, is_in) }
+}
+
 // The factor where a reply says yes exactly if the ticket is below a threshold.
 proof fn coin_factor(
   m: Mechanism,
