@@ -170,6 +170,11 @@ internal fn Reply.says(self, option: Size) -> Bool? {
 // How many tickets make a reply say yes to an option, when that's false and when it's true.
 internal data YesTickets { if_false: Int, if_true: Int } where 0 < if_false < if_true < ticket_count
 
+// An estimate divides by the gap between the two chances, so a float mustn't round it away.
+internal spec fn YesTickets.are_far_apart(self) -> Bool {
+  @if_true - @if_false >= ticket_count / 16_384
+}
+
 fn YesTickets.given(self, is_true: Bool) -> Int {
   if is_true { @if_true } else { @if_false }
 }
@@ -180,6 +185,13 @@ fn YesTickets.at_level(self, level: Level) -> Int {
 }
 
 internal fn Mechanism.yes_tickets(self) -> YesTickets {
+  // These are the textbook's chances, by which the scheme was chosen, to within a ticket per
+  // option.
+  claim is_within(1, result.if_false, @odds().if_false, @odds().whole)
+  claim is_within(@options, result.if_true, @odds().if_true, @odds().whole)
+
+  claim result.are_far_apart()
+
   lie = @lie_tickets()
   if_true = match @scheme {
     :direct => ticket_count - (@options - 1) * lie

@@ -23,6 +23,20 @@ internal spec fn unary_odds(ratio: Ratio) -> Odds {
   }
 }
 
+// A spot check's yes or no, and a number's high or low, are direct choices between two things.
+internal spec fn Mechanism.odds(self) -> Odds {
+  match @scheme {
+    :direct => direct_odds(@options, @ratio)
+    :unary => unary_odds(@ratio)
+    :spot_check | :rounding => direct_odds(2, @ratio)
+  }
+}
+
+// Whether some tickets are less than `margin` away from `part / whole` of them all.
+internal spec fn is_within(margin: Int, tickets: Int, part: Int, whole: Int) -> Bool {
+  (tickets - margin) * whole < ticket_count * part < (tickets + margin) * whole
+}
+
 // With chances of p and q, the variance that one report adds to the k totals is
 // (p(1 - p) + (k - 1)q(1 - q)) / (p - q)². This returns its numerator and denominator.
 internal spec fn variance(odds: Odds, options: Int) -> (Int, Int) {
