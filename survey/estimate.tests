@@ -1,5 +1,5 @@
 import random
-import ./binomial { Confidence }
+import ./binomial { Confidence, z_score }
 import ./helpers { first_report, multiple_choice, single_choice }
 import ./mechanism { Ratio }
 import ./question { Answer, Question }
@@ -176,4 +176,19 @@ test "a mean's range is within the bounds and holds its value" (
   (low, high) = (min(a, b), max(a, b))
   mean = number_tally(low, high, Int(highs) + 1, lows, ratio).mean(sure) else panic("no mean")
   expect F64(low) <= mean.low <= mean.value <= mean.high <= F64(high) and mean.unbiased.is_finite()
+}
+
+type Many = Int where 0 <= it < 1 << 62
+
+// Counts like these can't be reached one report at a time, but a saved tally can hold them.
+test "a range holds its value, however many reports there are" (
+  yes: Many,
+  no: Many,
+  ratio: Ratio,
+  sure: Confidence,
+) {
+  chances = single_choice(each(2, 12), ratio).mechanism().yes_tickets()
+  share = true_share(Count { yes, no: no + 1 }, chances, z_score(each(sure, 1e-12, 1.0 - 1e-12)))
+    else panic("there are reports")
+  expect 0.0 <= share.low <= share.value <= share.high <= 1.0 and share.unbiased.is_finite()
 }
