@@ -1,5 +1,6 @@
 // Laws about several calls. This file is only here for its proofs, and users can't import it.
 
+import json
 import ./mechanism { Reply, count_yeses, ratio_holds, ticket_count }
 import ./question { Answer, Question }
 import ./report { Report }
@@ -109,9 +110,26 @@ pub fn asking_again_teaches_nothing(
   respondent.report(ask.question, ask.answer, new_random) == first
 }
 
+// No honest report is thrown away, which would bias the estimates against some answers.
+pub fn a_new_report_is_counted(edit tally: Tally, answer: Answer, random: [u8]) {
+  claim if (old tally).question.allows(answer)
+      and random.size >= (old tally).question.random_bytes_needed()
+      and (old tally).reports < Int.max_value() {
+    succeeds and tally.reports == (old tally).reports + 1
+  }
+
+  var respondent = Respondent.new()
+  tally.add(respondent.report(tally.question, answer, random))
+}
+
 // It makes no difference whether a report is counted before or after a merge. So however reports
 // are split among tallies, merging those gives the tally of them all.
 pub fn adding_commutes_with_merging(first: Tally, second: Tally, report: Report) -> Bool {
+  claim succeeds
+    == (first.question == second.question
+      and report.fingerprint == first.question.fingerprint
+      and first.question.mechanism().could_give(report.reply)
+      and first.reports + second.reports < Int.max_value())
   claim if succeeds { result }
 
   var merged_then_added = copy first
@@ -126,6 +144,8 @@ pub fn adding_commutes_with_merging(first: Tally, second: Tally, report: Report)
 }
 
 pub fn merging_ignores_order(first: Tally, second: Tally) -> Bool {
+  claim succeeds
+    == (first.question == second.question and first.reports + second.reports <= Int.max_value())
   claim if succeeds { result }
 
   var forward = copy first, backward = copy second
@@ -140,4 +160,15 @@ pub fn merging_an_empty_tally_changes_nothing(tally: Tally) -> Bool {
   var merged = copy tally
   merged.merge(Tally.new(tally.question))
   merged == tally
+}
+
+// Saving and loading loses nothing, so a device that restarts still repeats its reports.
+pub proof fn a_memory_reads_back(respondent: Respondent) {
+  claim if json.encode(respondent) returns saved {
+    if json.try_decode<Respondent>(saved) returns loaded { json.is_copy(loaded, respondent) }
+  }
+}
+
+pub proof fn a_report_reads_back(report: Report) {
+  claim json.try_decode<Report>(json.encode(report)) == report
 }
