@@ -1,6 +1,13 @@
 expect z_score(0.95).is_near(1.959964, 1e-6)
 expect z_score(0.99).is_near(2.575829, 1e-6)
 
+test "z leaves as much in the tails as the confidence allows" {
+  tails = each(0.999, 0.5, 1e-3, 1e-6, 1e-9, 1e-12, 1e-15)
+  confidence: Confidence = 1.0 - tails
+  left = (z_score(confidence) / F64(2).sqrt()).erfc()
+  expect 1.0 - 1e-12 < left / (1.0 - confidence) <= 1.0
+}
+
 // The chance of exactly this many yeses.
 fn probability(yeses: Int, trials: Int, chance: F64) -> F64 {
   (k, n) = (F64(yeses), F64(trials))
@@ -10,7 +17,7 @@ fn probability(yeses: Int, trials: Int, chance: F64) -> F64 {
 
 test "each limit is wrong at most half as often as the confidence allows" {
   trials = each(1, 2, 3, 10, 57, 400)
-  confidence: Confidence = each(0.5, 0.95, 0.999)
+  confidence: Confidence = each(0.5, 0.95, 0.999, 0.999999)
   (n, z) = (F64(trials), z_score(confidence))
   lows = List.filled_by(trials + 1, yeses => lower_limit(F64(yeses) / n, n, z))
   highs = List.filled_by(trials + 1, yeses => upper_limit(F64(yeses) / n, n, z))

@@ -174,6 +174,12 @@ pub fn Question.scheme(self) -> Scheme { @mechanism().scheme }
 
 // How many random bytes a new report takes. It doesn't depend on the answer.
 pub fn Question.random_bytes_needed(self) -> Int {
+  claim result == match @kind {
+    :single_choice(options) => if @scheme() is :unary { 8 * options.size } else { 8 }
+    :multiple_choice(_) => 16
+    :number(_) => 8
+  }
+
   @mechanism().tickets_needed() * bytes_per_ticket
 }
 

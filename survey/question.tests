@@ -44,6 +44,16 @@ test "every setting changes the fingerprint" {
   expect Set.of(questions.map(question => question.fingerprint)).size == questions.size
 }
 
+test "the fingerprint covers the whole of a long question" {
+  long = "x".repeat(100_000)
+  (a, b) = (long + "a", long + "b")
+  expect Question.number(a, 0, 1, 3).fingerprint != Question.number(b, 0, 1, 3).fingerprint
+  expect Question.single_choice("q", [long, a], 3).fingerprint
+    != Question.single_choice("q", [long, b], 3).fingerprint
+  expect Question.multiple_choice(long, [a], 3).fingerprint
+    != Question.multiple_choice(long, [a], 3.001).fingerprint
+}
+
 // Devices keep their reports by fingerprint, so a change here would make all of them forget.
 test "a fingerprint stays the same from one release to the next" {
   expect Question.single_choice("q", ["a", "b"], 3).fingerprint

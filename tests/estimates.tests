@@ -2,6 +2,7 @@
 // formulas. It shares no code with the package.
 
 import deniable { Confidence, Estimate, Question, Ratio, Reply, Report, Tally }
+import json
 import random
 
 // What the replies said of one option, and the chance of a yes if that's false and if it's true.
@@ -143,4 +144,21 @@ test "a number's mean and sum are the model's" (reports: Reports, seed: u32) {
     F64(high * reports),
   )
   expect tally.mean() == tally.mean(0.95) and tally.sum() == tally.sum(0.95)
+}
+
+// With this many reports the exact model is too slow, and the normal curve is as good.
+test "a large tally's range is the usual number of standard errors" {
+  reports = each(1_000_000, 1_000_000_000, 1_000_000_000_000, 9_000_000_000_000_000_000)
+  (confidence, errors) = each((0.8, 1.281552), (0.95, 1.959964), (0.999999, 4.891638))
+  (question, yeses) = (Question.number("q", 0, 1, 3), reports / 5 * 2)
+  counts = "[\{\"yes\":{yeses},\"no\":{reports - yeses}}]"
+  tally = json.decode<Tally>(
+    "\{\"question\":{json.encode(question)},\"reports\":{reports},\"counts\":{counts}}"
+  )
+
+  // A quarter of the replies are false, so 40% of them stand for 30%, and the error is doubled.
+  mean = tally.mean(confidence) else panic("no mean")
+  margin = 2.0 * errors * (0.4 * 0.6 / F64(reports)).sqrt()
+  expect mean.value.is_near(0.3, 1e-12)
+  expect 0.999 < (mean.high - 0.3) / margin < 1.005 and 0.999 < (0.3 - mean.low) / margin < 1.005
 }
