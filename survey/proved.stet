@@ -76,9 +76,6 @@ proof fn rounding_twice(part: Int, whole: Int, level: Int, gap: Int, extra: Int)
   claim extra * whole <= gap * part < (extra + 2) * whole
 
   mul_monotonic(extra * ticket_count, gap * level, whole)
-  mul_monotonic(level * whole, part * ticket_count, gap)
-  mul_monotonic(part * ticket_count, (level + 1) * whole, gap)
-  mul_monotonic(gap * (level + 1) + 1, (extra + 2) * ticket_count, whole)
 }
 
 // The same choices in another order, or repeated, are an unchanged answer. Any others are a changed

@@ -1,5 +1,5 @@
-// The lemmas behind `ratio_holds`. A reply puts a separate condition on each ticket, so the number
-// of draws that give it is a product, with a factor for each position.
+// The lemmas that count tickets, mostly for `ratio_holds`. A reply puts a separate condition on
+// each ticket, so the number of draws that give it is a product, with a factor for each position.
 
 part of mechanism
 
@@ -122,6 +122,7 @@ proof fn direct_ratio(m: Mechanism, a: Truth, b: Truth, reply: Reply) {
 
   // It has at least a false option's.
   prove m.product(b, reply, 0) == m.factor(b, reply, 0) >= yes.if_false by {
+    // The same count as for a.
     direct_factor(m, b, reply)
   }
 
