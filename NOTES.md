@@ -34,5 +34,7 @@
   any extra.
 - A report whose reply doesn't fit its question's scheme or options is refused.
 - Asking a choice for its mean, or a number for its shares, fails.
+- Estimates are F64s, good to about 15 digits of the larger bound. A mean and its range stay within
+  the bounds, and can reach either one, however far apart they are.
 - The confidence is for each range by itself, and not for all of a question's ranges together.
 - A fingerprint stays the same between releases, unless the schemes change.

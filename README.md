@@ -64,21 +64,61 @@ surveys 20,000 made-up people, and gets each share to within about two percentag
   formed.
 
 ## What's proved
-- For every question, no report is likelier under one allowed answer than under another by more than
-  the declared ratio. The proof counts the exact draws that lead to each report, and assumes only
-  that the bytes are uniformly random.
-- An answer that's given again gets the same report, whatever was asked in between.
+**Privacy**
+- For every question, no new report is likelier under one allowed answer than under another by more
+  than the declared ratio. The proof counts the exact draws that lead to each report, and assumes
+  only that the bytes are uniformly random.
+- An answer that's given again gets the same report, whatever was asked in between. The same choices
+  in another order, or repeated, are the same answer. A `Respondent` reads back from JSON unchanged,
+  and so does a report.
+
+**Questions and answers**
+- A declaration succeeds exactly when it has enough options and no repeats, or a low bound below its
+  high one. The question then has just the settings that were declared.
+- An answer is allowed exactly when it's of the question's kind and keeps to its options or bounds.
+  What's randomized is that very option, all of those ticks and no others, or that number's place in
+  its range, rounded down to a multiple of 2^-62.
+- A single choice gets the scheme whose variance, added up over the options, is smaller. That's by
+  the textbook formula. The chances in use are the textbook's, to within 2^-62 for each option.
+
+**Tallies**
+- A person's first report is accepted by a tally of the same question, unless it already holds 
+  2^63 - 1 reports.
 - Adding a report or merging a tally adds exactly its counts. The order of a merge doesn't matter,
   and nor does whether a report is added before or after it.
-- A tally of a different question is refused, and so is a report with a different fingerprint of its
-  settings. Whatever is refused changes nothing.
-- A single choice gets the scheme whose variance, added up over the options, is smaller. That's by
-  the textbook formula, before chances are rounded to multiples of 2^-62.
-- No call panics, unless memory runs out.
+- A tally of a different question is refused, and so is a report with a different fingerprint.
+  Whatever is refused changes nothing. The text that's hashed for a fingerprint differs whenever any
+  setting does. That the hashes then differ rests on SHA-256.
+
+**Estimates**
+- A report says yes to an option with exactly the chance that the estimates expect of someone who
+  chose it, or of someone who didn't. For a number, the chance rises in a straight line between the
+  bounds, to within 2^-61. A spot check draws each option equally often, to within 2^-62, whatever
+  the answer.
+- An `unbiased` share is one at which those chances give the rate of yeses that was seen, to within
+  1e-9. Its `value` is that, brought within 0 to 1.
+- Each option's estimate is made from its own counts, at the confidence that was asked for. A total
+  is the share times the number of reports, and a sum is the mean times that number. A mean is that
+  share of the way from the low bound to the high one, apart from rounding, and its `value` is never
+  outside them.
+- These are the steps of the argument that estimates are unbiased. The last step, of averaging over
+  a whole survey's coins, is only tested. So are a range's `low` and `high`.
+
+No call panics, unless memory runs out.
 
 ## What's only tested
-- That estimates are unbiased, and that their ranges hold the truth as often as they say. Tests run
-  hundreds of simulated surveys, and check the ranges against exact binomial chances.
-- That different settings have different fingerprints, which are SHA-256 hashes.
-- Which answers a question allows, and that reordered choices count as the same answer.
-- That values read back from JSON unchanged, and that a damaged question or tally is refused.
+- That a range holds the truth as often as it says, isn't much wider than it needs to be, holds its
+  own `value`, and keeps to what's possible. Tests compare every figure of every option's estimate
+  with a slow model that uses exact binomial chances, for up to 120 reports. They compare ranges
+  with the normal curve for a million reports and more.
+- That whole surveys come out unbiased. Tests run hundreds of simulated ones.
+- That the default confidence is 95%, and that a fingerprint is the hash of its whole text.
+- That questions and tallies read back from JSON unchanged, and that what the first release saved
+  and sent still means the same.
+- That a refused answer's message doesn't depend on the answer.
+
+## What's checked at run time
+- A question or a tally that's read from JSON is refused unless it keeps the rules of its type, such
+  as that a tally's counts add up.
+- A `Ratio` is above 1, and a `Confidence` is between 0 and 1. Your own code checks that where it
+  makes one.
