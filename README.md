@@ -82,7 +82,7 @@ surveys 20,000 made-up people, and gets each share to within about two percentag
   the textbook formula. The chances in use are the textbook's, to within 2^-62 for each option.
 
 **Tallies**
-- A person's first report is accepted by a tally of the same question, unless it already holds 
+- A person's first report is accepted by a tally of the same question, unless it already holds
   2^63 - 1 reports.
 - Adding a report or merging a tally adds exactly its counts. The order of a merge doesn't matter,
   and nor does whether a report is added before or after it.
@@ -91,10 +91,10 @@ surveys 20,000 made-up people, and gets each share to within about two percentag
   setting does. That the hashes then differ rests on SHA-256.
 
 **Estimates**
-- A report says yes to an option with exactly the chance that the estimates expect of someone who
-  chose it, or of someone who didn't. For a number, the chance rises in a straight line between the
-  bounds, to within 2^-61. A spot check draws each option equally often, to within 2^-62, whatever
-  the answer.
+- When a new report speaks of an option, it says yes with exactly the chance that the estimates
+  expect of someone who chose it, or of someone who didn't. For a number, the chance rises in a
+  straight line between the bounds, to within 2^-61. A spot check draws each option equally often,
+  to within 2^-62, whatever the answer.
 - An `unbiased` share is one at which those chances give the rate of yeses that was seen, to within
   1e-9. Its `value` is that, brought within 0 to 1.
 - Each option's estimate is made from its own counts, at the confidence that was asked for. A total
