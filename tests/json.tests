@@ -95,3 +95,33 @@ test "a tally that no reports could add up to can't be read" {
   expect read_tally(pets, 3, [(1, 0), (1, 1)]) is not none
   expect read_tally(pets, 3, [(1, 1), (1, 1)]) is none
 }
+
+// What JavaScript's `JSON.stringify(JSON.parse(text))` makes of a text that has no escaped quotes.
+// It holds every number as a float, as many other readers of JSON do.
+fn through_javascript(text: Str) -> Text {
+  var output = "", digits = "", is_quoted = false
+  for c in text.chars {
+    if c.is_digit() and not is_quoted {
+      digits.push_char(c)
+      continue
+    }
+
+    if digits.to_float() is some(number) { output.add("{number}") }
+    digits.clear()
+    if c == '"' { is_quoted = not is_quoted }
+    output.push_char(c)
+  }
+
+  output
+}
+
+expect through_javascript(`[7,1252556696362994245,"1252556696362994245"]`)
+  == `[7,1252556696362994200,"1252556696362994245"]`
+
+test "an age is still remembered after JavaScript has read and written the memory" {
+  question = Question.number("age", 18, 99, 3)
+  var before = Respondent.new()
+  report = before.report(question, :number(40), [0; 8])
+  var after = json.decode<Respondent>(through_javascript(json.encode(before)))
+  expect after.report(question, :number(40), [255; 8]) == report
+}
