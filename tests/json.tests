@@ -125,3 +125,28 @@ test "an age is still remembered after JavaScript has read and written the memor
   var after = json.decode<Respondent>(through_javascript(json.encode(before)))
   expect after.report(question, :number(40), [255; 8]) == report
 }
+
+test "no memory or report is changed by a reader that holds numbers as floats" (
+  numbers: List<(Int, Int, Int)>,
+  seed: u32,
+) {
+  var asks = one_of_each_scheme()
+  for (a, b, c) in numbers {
+    [low, number, high] = [a, b, c].sorted() else panic("three numbers")
+    if low < high {
+      asks.push((Question.number("q", low, high, 3), :number(number)))
+    }
+  }
+
+  var rng = random.new(seed), before = Respondent.new(), reports = List<Report>()
+  for (question, answer) in asks {
+    reports.push(before.report(question, answer, rng.bytes(question.random_bytes_needed())))
+  }
+
+  // With no random bytes, an answer that was forgotten fails.
+  var after = json.decode<Respondent>(through_javascript(json.encode(before)))
+  for at, (question, answer) in asks {
+    expect after.report(question, answer, []) == reports[at]
+    expect json.decode<Report>(through_javascript(json.encode(reports[at]))) == reports[at]
+  }
+}
