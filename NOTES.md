@@ -32,6 +32,11 @@
 - Every earlier answer is remembered, so going back to one gets its first report.
 - A remembered report needs no random bytes. A new one is refused if there are too few, and ignores
   any extra.
+- A report and a saved `Respondent` survive a reader of JSON that rounds long numbers, as
+  JavaScript's does. A question whose bounds or ratio have over 15 digits may not. It then becomes a
+  different question, whose reports are refused.
+- Every release reads what earlier ones saved. The first release can't read a later `Respondent`
+  that holds a number.
 - A report whose reply doesn't fit its question's scheme or options is refused.
 - Asking a choice for its mean, or a number for its shares, fails.
 - Estimates are F64s, good to about 15 digits of the larger bound. A mean and its range stay within

@@ -1,7 +1,7 @@
 // The side that runs on a respondent's device.
 
 import json { Json }
-import ./mechanism { Reply, Truth, tickets_from }
+import ./mechanism { Level, Reply, Truth, tickets_from }
 import ./question { Answer, Question }
 import ./report { Report }
 
@@ -13,6 +13,34 @@ pub Respondent is Json { is_saved = true }
 
 // Earlier answers are kept too, so that switching back and forth doesn't give out more reports.
 data Asked { fingerprint: Text, truth: Truth }
+
+// A level has up to 19 digits, which many readers of JSON would round, and the answer would then
+// look new. So it's saved as an i128, which goes in quotes. The first release wrote `number`.
+data SavedAsked is Json { fingerprint: Text, truth: SavedTruth }
+type SavedTruth = choice(Size) | choices(List<Bool>) | number(Level) | level(i128)
+
+pub Asked is StandIn {
+  fn stand_in(self) -> SavedAsked {
+    truth: SavedTruth = match @truth {
+      :choice(at) => :choice(at)
+      :choices(ticks) => :choices(ticks)
+      :number(level) => :level(level)
+    }
+
+    SavedAsked { fingerprint: @fingerprint, truth }
+  }
+
+  fn from_stand_in(take saved: SavedAsked) -> Asked? {
+    truth: Truth = match saved.truth {
+      :choice(at) => :choice(at)
+      :choices(ticks) => :choices(ticks)
+      :number(level) => :number(level)
+      :level(quoted) => :number(try Level.of(quoted))
+    }
+
+    Asked { fingerprint: saved.fingerprint, truth }
+  }
+}
 
 // These leave out the answer, since a failure may end up in a log.
 pub type AnswerError = not_allowed | too_few_random_bytes(needed: Int)

@@ -1,7 +1,7 @@
 // What's sent and saved, seen as a user of the package sees it.
 
 import deniable { Answer, Question, Report, Respondent, Tally }
-import json
+import json { Json }
 import random
 
 fn one_of_each_scheme() -> List<(Question, Answer)> {
@@ -149,4 +149,16 @@ test "no memory or report is changed by a reader that holds numbers as floats" (
     expect after.report(question, answer, []) == reports[at]
     expect json.decode<Report>(through_javascript(json.encode(reports[at]))) == reports[at]
   }
+}
+
+data AppState is Json { respondent: Respondent }
+
+test "a memory reads the same by itself and inside an app's own state" {
+  first = json.decode<AppState>(concat([`{"respondent":`, first_respondent, "}"]))
+  alone = json.encode(first.respondent)
+  expect alone == json.encode(json.decode<Respondent>(first_respondent))
+  expect alone.contains(`"truth":{"level":"1252556696362994245"}`)
+
+  inside = `{"respondent":` + alone + "}"
+  expect json.encode(first) == inside and json.encode(json.decode<AppState>(inside)) == inside
 }
