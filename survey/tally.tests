@@ -106,3 +106,9 @@ test "a tally refuses what it couldn't count exactly" {
   expect tally.merge(tally_of(question, [:direct(1)])) fails :too_many_reports
   expect tally == full
 }
+
+// Each option is only heard of in 8 of these reports, so a real survey would need far more.
+test "a multiple choice with 50,000 options counts 400,000 reports quickly" {
+  replies = List.filled_by(400_000, at => Reply.spot_check(option: at % 50_000, is_yes: true))
+  expect tally_of(multiple_choice(50_000), replies).counts.all(count => count.yes == 8)
+}
