@@ -77,17 +77,19 @@ pub fn Tally.add(edit self, report: Report) fails TallyError {
   if not @question.mechanism().could_give(report.reply) { fail :malformed_report }
 
   @reports = @reports.checked_add(1) else fail :too_many_reports
+
+  // A spot check speaks of one option, however long the list is.
+  if report.reply is :spot_check(drawn, is_yes) {
+    if is_yes { @counts[drawn].yes += 1 } else { @counts[drawn].no += 1 }
+    return
+  }
+
   for option, edit count in @counts {
     invariant if report.reply is :direct(named) {
       @counts.sum(each => each.yes) == old @reports + Int(named < option)
     }
 
-    invariant if report.reply is :spot_check(drawn, _) {
-      @counts.sum(each => each.yes + each.no) == old @reports + Int(drawn < option)
-    }
-
-    is_yes = report.reply.says(option) else continue
-    if is_yes { count.yes += 1 } else { count.no += 1 }
+    if report.reply.says(option) == true { count.yes += 1 } else { count.no += 1 }
   }
 }
 
