@@ -1,6 +1,6 @@
 import random
 import ./helpers { first_report, multiple_choice, single_choice }
-import ./mechanism { Ratio, Reply }
+import ./mechanism { Ratio, Reply, Scheme }
 import ./question { Answer }
 
 fn tally_of(question: Question, replies: [Reply]) -> Tally {
@@ -86,6 +86,29 @@ test "a report that no respondent could have made is refused" {
   expect_malformed(multiple_choice(2), :direct(0))
   expect_malformed(multiple_choice(2), :rounding(is_high: true))
   expect_malformed(Question.number("q", 0, 9, 3), :direct(0))
+}
+
+test "no scheme counts another's reply, even one that fits its options" {
+  (question, options) = each(
+    (single_choice(2), 2),
+    (single_choice(12), 12),
+    (multiple_choice(1), 1),
+    (multiple_choice(12), 12),
+    (Question.number("q", 0, 9, 3), 1),
+  )
+
+  (scheme, reply) = each(
+    (Scheme.direct, Reply.direct(0)),
+    (Scheme.unary, Reply.unary(List.filled(options, true))),
+    (Scheme.spot_check, Reply.spot_check(option: 0, is_yes: true)),
+    (Scheme.rounding, Reply.rounding(is_high: true)),
+  )
+
+  if scheme == question.scheme() {
+    expect tally_of(question, [reply]).reports == 1
+  } else {
+    expect_malformed(question, reply)
+  }
 }
 
 test "a tally refuses what it couldn't count exactly" {
