@@ -49,6 +49,7 @@ pub Question is StandIn {
   fn from_stand_in(take declaration: Declaration) -> Question? {
     claim (result is not none) == is_sound((old declaration).kind)
     claim if result is some(question) { question.stand_in() == old declaration }
+    claim if result is some(question) { question.has_own_fingerprint() }
 
     Question.declared(declaration) catch _ { none }
   }
@@ -71,6 +72,7 @@ pub fn Question.single_choice(name: Str, options: [Str], ratio: Ratio) -> Questi
     fails QuestionError {
   claim succeeds == (options.size >= 2 and options.all_distinct(option => option))
   claim if succeeds { result.name == name and result.ratio == ratio }
+  claim if succeeds { result.has_own_fingerprint() }
   claim if succeeds {
     result.kind is :single_choice(listed) and are_same(listed, options)
   }
@@ -83,6 +85,7 @@ pub fn Question.multiple_choice(name: Str, options: [Str], ratio: Ratio) -> Ques
     fails QuestionError {
   claim succeeds == (options.size >= 1 and options.all_distinct(option => option))
   claim if succeeds { result.name == name and result.ratio == ratio }
+  claim if succeeds { result.has_own_fingerprint() }
   claim if succeeds {
     result.kind is :multiple_choice(listed) and are_same(listed, options)
   }
@@ -96,6 +99,7 @@ pub fn Question.number(name: Str, low: Int, high: Int, ratio: Ratio) -> Question
     fails QuestionError {
   claim succeeds == (low < high)
   claim if succeeds { result.name == name and result.ratio == ratio }
+  claim if succeeds { result.has_own_fingerprint() }
   claim if succeeds { result.kind == :number(Bounds { low, high }) }
 
   Question.declared(Declaration { name, kind: :number(Bounds { low, high }), ratio })
@@ -146,6 +150,9 @@ const fingerprint_prefix = "deniable 1 "
 fn fingerprint_of(declaration: Declaration) -> Text {
   codec.hex(sha256.sha256(settings_text(declaration)))
 }
+
+// So a question has the same fingerprint wherever it's declared or read, and devices still know it.
+spec fn Question.has_own_fingerprint(self) -> Bool { @fingerprint == fingerprint_of(@stand_in()) }
 
 fn settings_text(declaration: Declaration) -> Text { fingerprint_prefix + json.encode(declaration) }
 
