@@ -144,7 +144,8 @@ fn check_options(options: [Text], fewest: Size) {
 }
 
 // If a release ever changes a scheme, or which one is chosen, it has to change this prefix too, so
-// that older reports are refused and not misread.
+// that older reports are refused and not misread. A saved tally holds no fingerprint, so Tally
+// would also need a new version, or its old counts would be read by the new scheme.
 const fingerprint_prefix = "deniable 1 "
 
 fn fingerprint_of(declaration: Declaration) -> Text {

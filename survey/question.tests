@@ -58,4 +58,8 @@ test "the fingerprint covers the whole of a long question" {
 test "a fingerprint stays the same from one release to the next" {
   expect Question.single_choice("q", ["a", "b"], 3).fingerprint
     == "24a7be21101c49546052f721ee3d6d4e57b44e3a005e1c1b860b7e81cb6a9fe0"
+
+  // JSON allows several ways to write these characters, and the hash depends on which is used.
+  expect Question.number("¿\"Sí\" </\\\n\u{1}\u{2028}😀", -5, 5, 2.718).fingerprint
+    == "9a7edf3e930ba848a938596cced532eb55f4cbd75af21847bb661083b4cce681"
 }
