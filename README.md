@@ -57,11 +57,15 @@ surveys 20,000 made-up people, and gets each share to within about two percentag
 - **Pass fresh, secret random bytes** for each report. Whoever knows them can undo the randomizing.
 - **Keep each person's `Respondent`, on their device only.** It holds their true answers, and the
   reports to repeat. If it's lost, the next report is a new one, and the two tell more than one did.
+  So if a saved one can't be read, don't start a new one in its place.
+- **Give everyone an answer that's allowed.** Any other is refused, and sending nothing can give it
+  away. Offer an option such as "other", and bring a number within the bounds before you pass it.
 - **Check `question.ratio`** before answering a question that came from the collector, and limit how
   many you answer. The ratio covers one report. Each other question or changed answer spends it
-  again, and a collector who sees a person's report change knows that their answer did.
+  again, and a collector who sees a person's report change knows that their answer did. Round a
+  number that drifts, since even a change of 1 is a new answer.
 - **Count each person once.** A tally can't spot a repeated report, or a made-up one that's well
-  formed.
+  formed. Repeats make the ranges too narrow, so don't merge days on which the same people reported.
 
 ## What's proved
 **Privacy**
@@ -74,7 +78,8 @@ surveys 20,000 made-up people, and gets each share to within about two percentag
 
 **Questions and answers**
 - A declaration succeeds exactly when it has enough options and no repeats, or a low bound below its
-  high one. The question then has just the settings that were declared.
+  high one. The question then has just the settings that were declared. Its fingerprint depends on
+  those alone, whether it was declared or read from JSON.
 - An answer is allowed exactly when it's of the question's kind and keeps to its options or bounds.
   What's randomized is that very option, all of those ticks and no others, or that number's place in
   its range, rounded down to a multiple of 2^-62.
@@ -100,7 +105,7 @@ surveys 20,000 made-up people, and gets each share to within about two percentag
 - Each option's estimate is made from its own counts, at the confidence that was asked for. A total
   is the share times the number of reports, and a sum is the mean times that number. A mean is that
   share of the way from the low bound to the high one, apart from rounding, and its `value` is never
-  outside them.
+  outside them. Bounds beyond 2^53 are first rounded to the nearest F64.
 - These are the steps of the argument that estimates are unbiased. The last step, of averaging over
   a whole survey's coins, is only tested. So are a range's `low` and `high`.
 
@@ -115,6 +120,9 @@ No call panics, unless memory runs out.
 - That the default confidence is 95%, and that a fingerprint is the hash of its whole text.
 - That questions and tallies read back from JSON unchanged, and that what the first release saved
   and sent still means the same.
+- That a saved `Respondent` and a report survive a reader of JSON that rounds long numbers.
+- That a report whose reply doesn't fit the question's scheme or options is refused.
+- That counting stays quick, even with 100,000 options, at ratios of up to 100.
 - That a refused answer's message doesn't depend on the answer.
 
 ## What's checked at run time
