@@ -1,27 +1,10 @@
 # Notes
 
 ## Open questions about the spec
-- **Does the ratio cover one report, or all of a person's reports?** It covers one. A changed answer
-  gets a new report, so a collector who can link a person's reports may see that the answer changed,
-  and each different answer or question spends the ratio again. The package keeps no overall budget.
-  That matters most for a number that drifts: at a ratio of 3, a month of slightly different daily
-  answers tells 2,000 steps from 18,000 for 99 people in 100. The alternative is a limit on new
-  reports for each question, or to remember a number by which of a few ranges it's in.
-- **What should happen to a true answer that the question doesn't allow?** It's refused, and there's
-  no report. So a collector who sees who stayed silent learns for certain that their number was out
-  of range, or their choice wasn't listed. The alternative is to move a number to the nearer bound,
-  and send pure noise for a choice, which would hide that but bias the estimates.
-- **Who makes sure that a person is counted once?** The program that collects. A report doesn't say
-  who sent it, so a tally can't tell a repeated report from a second person's. A repeat has the same
-  noise, so if the same people report on 7 days and those are merged, a 95% range holds the truth
-  about 59% of the time. The alternative is an id in each report, which would make it traceable. A
-  long list's report is already distinctive enough to recognize when it's repeated.
-- **Is the choice of scheme meant for every kind of question?** Only a single choice has two schemes.
-  A multiple choice is always a spot check, which beats the other two candidates at a ratio of 3.
-  Saying yes or no to every option only wins from about 20. But naming a whole set of ticks can win
-  from about 4 with two options, or 8 with three, and at 10 with two it nearly halves the variance.
-  To adopt it would change those questions' fingerprints, so devices would report again. A number is
-  estimated as a mean and a sum. For the shares of its values, ask a single choice of ranges.
+- **Should an earlier release refuse a memory that has a limit?** It reads one, but knows nothing of
+  the limit, and drops it and the spending when it saves. After such a rollback the memory is an
+  older one again, so the program has to state a ratio and set the limit anew. The alternative is a
+  layout that earlier releases can't read, which would leave a rolled-back device unable to report.
 
 ## Rules that must always hold
 1. Whatever my device sends, it's at most the declared ratio likelier under my true answer than
@@ -32,6 +15,9 @@
 5. My single choice goes through whichever of the two schemes has less noise for that many options.
 6. An estimate's `unbiased` figure is right on average, and its error range holds the truth at least
    as often as it says.
+7. No new report ever takes my spending above my limit, however the questions are worded, ordered or
+   grouped, and however often my memory is saved and loaded.
+8. A form is answered whole, or leaves my memory as it was.
 
 ## Other rules
 - A question's settings are its name, its kind, its ratio, and its bounds or its options in order.
@@ -45,12 +31,30 @@
 - Every earlier answer is remembered, so going back to one gets its first report.
 - A remembered report needs no random bytes. A new one is refused if there are too few, and ignores
   any extra.
-- A report and a saved `Respondent` survive a reader of JSON that rounds long numbers, as
-  JavaScript's does. A question whose bounds or ratio have over 15 digits may not. It then becomes a
-  different question, whose reports are refused.
+- Spending starts at 1, and each new report multiplies it by its question's ratio, exactly, with or
+  without a limit. A remembered report and a refusal cost nothing, and time gives nothing back.
+- A limit is a `Ratio`, so it's above 1. It can be changed at any time, even to below the spending,
+  but not removed. A new report may reach it exactly, and a remembered one is returned regardless.
+- What's left is the limit divided by the spending, rounded down to three places, and at least 1.
+- The reason for a refusal is the first that applies of: a question listed twice, an answer that
+  isn't allowed, over the limit, too few bytes. A form gives the position, from 0, of the first
+  answer that isn't allowed.
+- A form lists a question twice if two have all the same settings, whatever their answers.
+- A form needs all of its questions' bytes, unless every report is remembered. Each question has its
+  own stretch of them, in order, whether or not it uses it.
+- Asking whether questions fit takes every report to be new, and counts a repeated question each
+  time. An empty list always fits, and so does any list when there's no limit.
+- A memory from before there were limits has none. If it holds reports, setting one is refused until
+  a ratio is stated for them, and each then counts once at that ratio. Stating a ratio is refused
+  when no report needs one, whether it was stated before or there never were any.
+- A report and a saved `Respondent`, with its limit and spending, survive a reader of JSON that
+  rounds long numbers, as JavaScript's does. A question whose bounds or ratio have over 15 digits
+  may not. It then becomes a different question, whose reports are refused.
 - Every release reads what earlier ones saved. The first release can't read a later `Respondent`
   that holds a number.
 - A report whose reply doesn't fit its question's scheme or options is refused.
+- Only a single choice has two schemes. A multiple choice is always a spot check, even where another
+  scheme has less noise, since a change would make devices report again.
 - Asking a choice for its mean, or a number for its shares, fails.
 - Estimates are F64s, good to about 15 digits of the larger bound. A mean and its range stay within
   the bounds, and can reach either one, however far apart they are.
