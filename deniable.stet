@@ -11,6 +11,7 @@ import ./survey/mechanism
 import ./survey/question
 import ./survey/report
 import ./survey/respondent
+import ./survey/spending
 import ./survey/tally
 
 pub type Ratio = mechanism.Ratio
@@ -25,6 +26,7 @@ pub type QuestionError = question.QuestionError
 
 pub type Respondent = respondent.Respondent
 pub type AnswerError = respondent.AnswerError
+pub type Allowance = spending.Allowance
 pub type Report = report.Report
 
 pub type Tally = tally.Tally

@@ -10,7 +10,7 @@ part fairness, noise, privacy, proofs/counting
 pub type Ratio = Decimal(3) where it > 1
 
 // The number of Ratio's units in 1.
-const ratio_scale = 1000
+internal const ratio_scale = 1000
 
 internal const ticket_count = 1 << 62
 internal const bytes_per_ticket = 8
