@@ -1,15 +1,28 @@
 // The side that runs on a respondent's device.
 
 import json { Json }
-import ./mechanism { Level, Reply, Truth, tickets_from }
+import ./mechanism { Level, Ratio, Reply, Truth, tickets_from }
 import ./question { Answer, Question }
 import ./report { Report }
+import ./spending { Allowance, QuotedRatio, Spending }
 
 // One person's memory of what they've reported. Without it, a collector could ask again and again,
 // and average the noise away. It holds their true answers, so it must stay on their device.
-pub type Respondent { replies: Map<Asked, Reply> }
+pub type Respondent {
+  replies: Map<Asked, Reply>,
+  // This leaves out any replies that were saved before spending was counted.
+  spending: Spending = Spending.new(),
+  quoted_limit: QuotedRatio? = none,
+}
+  claim @spending.reports() <= @replies.size
 
-pub Respondent is Json { is_saved = true }
+  // A limit covers every report.
+  claim if @quoted_limit is not none { @spending.reports() == @replies.size }
+
+pub Respondent is Json {
+  is_saved = true
+  quoted_limit as "limit"
+}
 
 // Earlier answers are kept too, so that switching back and forth doesn't give out more reports.
 data Asked { fingerprint: Text, truth: Truth }
@@ -43,21 +56,55 @@ pub Asked is StandIn {
 }
 
 // These leave out the answer, since a failure may end up in a log.
-pub type AnswerError = not_allowed | too_few_random_bytes(needed: Int)
+pub type AnswerError = not_allowed | over_limit | too_few_random_bytes(needed: Int)
 
 pub AnswerError is Shown {
   fn text(self) -> Text {
     match self {
       :not_allowed => "the question doesn't allow that answer"
+      :over_limit => "a new report would take this person's spending above their privacy limit"
       :too_few_random_bytes(needed) => "a report for this question needs {needed} random bytes"
+    }
+  }
+}
+
+pub type LimitError = older_reports_need_a_ratio
+
+pub LimitError is Shown {
+  fn text(self) -> Text {
+    match self {
+      :older_reports_need_a_ratio =>
+        "a limit needs a ratio to be stated for the older reports first"
     }
   }
 }
 
 pub fn Respondent.new() -> Respondent { Respondent { replies: Map() } }
 
+// The most that this person's spending may reach, if there's a limit. Their spending is the product
+// of the ratios of all their reports, where one that's repeated counts once.
+pub fn Respondent.limit(self) -> Ratio? { @quoted_limit?.ratio }
+
+// The limit divided by the spending, rounded down and at least 1, or none if there's no limit.
+pub fn Respondent.left(self) -> Allowance? { @spending.left_of(try @limit()) }
+
+// Sets, raises or lowers the limit, even to below what's been spent.
+pub fn Respondent.set_limit(edit self, limit: Ratio) fails LimitError {
+  if @older_reports() > 0 { fail :older_reports_need_a_ratio }
+  @quoted_limit = QuotedRatio { ratio: limit }
+}
+
+// How many reports have a cost that isn't known.
+fn Respondent.older_reports(self) -> Size { @replies.size - @spending.reports() }
+
+// Whether a new report at each of these ratios would keep to the limit.
+fn Respondent.can_spend(self, ratios: [Ratio]) -> Bool {
+  limit = @limit() else return true
+  @spending.can_add(ratios, limit)
+}
+
 // Returns the report to send for a true answer. If this person has given that answer to the
-// question before, it's the same report as then.
+// question before, it's the same report as then. A new one has to fit within their limit.
 //
 // `random` has to be fresh, secret bytes, as from `Random.bytes(question.random_bytes_needed())`.
 // Anyone who knows or can guess them can undo the randomizing.
@@ -67,8 +114,9 @@ pub fn Respondent.report(edit self, question: Question, answer: Answer, random: 
     .map(known => Asked { fingerprint: question.fingerprint, truth: known })
   spec earlier = (old self).remembered(question, answer)
   spec has_enough = random.size >= question.random_bytes_needed()
+  spec is_in_limit = (old self).can_spend([question.ratio])
 
-  claim succeeds == (key is not none and (earlier is not none or has_enough))
+  claim succeeds == (key is not none and (earlier is not none or (is_in_limit and has_enough)))
   claim if fails { identical(self, old self) }
   claim if succeeds {
     result.fingerprint == question.fingerprint and @remembered(question, answer) == result.reply
@@ -93,12 +141,15 @@ pub fn Respondent.report(edit self, question: Question, answer: Answer, random: 
   asked = Asked { fingerprint: question.fingerprint, truth }
   if @replies.get(asked) is some(reply) { return Report { fingerprint: asked.fingerprint, reply } }
 
+  if not @can_spend([question.ratio]) { fail :over_limit }
+
   needed = question.random_bytes_needed()
   if random.size < needed { fail :too_few_random_bytes(needed) }
 
   mechanism = question.mechanism()
   reply = mechanism.reply(truth, tickets_from(random, mechanism.tickets_needed()))
   @replies[asked] = reply
+  @spending.add(question.ratio, 1)
   Report { fingerprint: question.fingerprint, reply }
 }
 

@@ -1,15 +1,34 @@
 // Works out, with no rounding, how much privacy a person's reports have used together.
 
 import big { Nat }
+import json { Json }
 import ./mechanism { Ratio, ratio_scale }
 
 // The highest ratio that one more report could have within a limit. At 1, none is possible.
 pub type Allowance = Decimal(3) where it >= 1
 
+// A ratio has up to 19 digits, which many readers of JSON would round, so it's saved as text.
+internal data QuotedRatio { ratio: Ratio }
+
+pub QuotedRatio is StandIn {
+  fn stand_in(self) -> Text { @ratio.text() }
+
+  rejection = "must be a number above 1, with up to three decimal places"
+
+  fn from_stand_in(take text: Text) -> QuotedRatio? {
+    number = try ThreePlaces.read(text)
+    if number <= 1 { none } else { QuotedRatio { ratio: Ratio.units(number.units) } }
+  }
+}
+
+type ThreePlaces = Decimal(3)
+
 // The product of the ratios of some reports. That gains digits with every report, so only the
 // number of reports at each ratio is kept, and they're multiplied out when a limit calls for it.
-internal type Spending { counts: Map<Ratio, Size> }
+internal type Spending { counts: Map<QuotedRatio, Size> }
   claim @counts.values().sum() <= Size.max_items()
+
+pub Spending is Json
 
 internal fn Spending.new() -> Spending { Spending { counts: Map() } }
 
@@ -19,7 +38,8 @@ internal fn Spending.reports(self) -> Size { @counts.values().sum() }
 internal fn Spending.add(edit self, ratio: Ratio, reports: Size) {
   proved require @reports() + reports <= Size.max_items()
 
-  @counts[ratio] = (@counts.get(ratio) else 0) + reports
+  key = QuotedRatio { ratio }
+  @counts[key] = (@counts.get(key) else 0) + reports
 }
 
 // Whether it would be within the limit after one more report at each of these ratios.
@@ -39,7 +59,7 @@ internal fn Spending.left_of(self, limit: Ratio) -> Allowance {
 // many different ratios aren't all multiplied.
 fn Spending.room_under(self, limit: Ratio) -> Room? {
   var room = Room { numerator: nat(limit.units), denominator: nat(ratio_scale) }
-  for ratio, reports in @counts { room = try room.after(ratio, reports) }
+  for key, reports in @counts { room = try room.after(key.ratio, reports) }
   room
 }
 

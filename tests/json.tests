@@ -151,6 +151,18 @@ test "no memory or report is changed by a reader that holds numbers as floats" (
   }
 }
 
+test "the longest limit and spending survive a reader that holds numbers as floats" {
+  question = Question.number("q", 0, 9, 1_317_624_576_693_539.401)
+  var before = Respondent.new()
+  before.set_limit(9_223_372_036_854_775.807)
+  _ = before.report(question, :number(1), [0; 8])
+
+  var after = json.decode<Respondent>(through_javascript(json.encode(before)))
+  expect after.limit() == 9_223_372_036_854_775.807 and after.left() == 7
+  after.set_limit(9_223_372_036_854_775.806)
+  expect after.left() == 6.999
+}
+
 data AppState is Json { respondent: Respondent }
 
 test "a memory reads the same by itself and inside an app's own state" {

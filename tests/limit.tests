@@ -1,0 +1,115 @@
+// A person's overall privacy limit, seen as a user of the package sees it.
+
+import deniable { Answer, Question, Ratio, Report, Respondent }
+import json
+
+fn yes_or_no(name: Str, ratio: Ratio) -> Question {
+  Question.single_choice(name, ["yes", "no"], ratio)
+}
+
+fn with_limit(limit: Ratio) -> Respondent {
+  var respondent = Respondent.new()
+  respondent.set_limit(limit)
+  respondent
+}
+
+fn say_yes(edit respondent: Respondent, name: Str, ratio: Ratio) -> Report {
+  respondent.report(yes_or_no(name, ratio), :choice("yes"), [0; 8])
+}
+
+fn reloaded(respondent: Respondent) -> Respondent {
+  json.decode<Respondent>(json.encode(respondent))
+}
+
+test "new reports use up the limit, and remembered ones are still returned" {
+  var respondent = with_limit(9)
+  expect respondent.left() == 9
+  first = say_yes(edit respondent, "A", 3)
+  expect respondent.left() == 3
+  _ = say_yes(edit respondent, "B", 3)
+  expect respondent.left() == 1
+
+  (a, c) = (yes_or_no("A", 3), yes_or_no("C", 3))
+  before = json.encode(respondent)
+  random = List.filled(each(0, 8), u8(0))
+  expect respondent.report(c, :choice(each("yes", "no")), random) fails :over_limit
+  expect respondent.report(a, :choice("no"), random) fails :over_limit
+  expect respondent.report(c, :choice("maybe"), random) fails :not_allowed
+  expect respondent.report(a, :choice("yes"), []) == first
+  expect json.encode(respondent) == before
+}
+
+test "spending is never rounded" {
+  (limit, ratio, answered): (Ratio, Ratio, Int) = each((1.331, 1.1, 3), (2, 1.001, 693))
+  var respondent = with_limit(limit)
+  for at in 0..answered { _ = say_yes(edit respondent, "{at}", ratio) }
+  expect say_yes(edit respondent, "one more", ratio) fails :over_limit
+}
+
+test "what's left is the highest ratio that's still answered" {
+  var respondent = with_limit(10)
+  _ = say_yes(edit respondent, "A", 3)
+  expect respondent.left() == 3.333
+  expect say_yes(edit respondent, "B", 3.334) fails :over_limit
+  _ = say_yes(edit respondent, "B", 3.333)
+  expect respondent.left() == 1
+}
+
+test "spending is counted without a limit, which can then be set, lowered and raised" {
+  age = Question.number("age", 18, 99, 3)
+  var respondent = Respondent.new()
+  reports = [40, 41, 40].map(years => respondent.report(age, :number(years), [0; 8]))
+  expect respondent.limit() is none and respondent.left() is none
+
+  respondent.set_limit(20)
+  expect respondent.left() == 2.222
+  respondent.set_limit(5)
+  expect respondent.left() == 1
+  expect respondent.report(age, :number(41), []) == reports[1]
+  expect say_yes(edit respondent, "A", 1.001) fails :over_limit
+
+  respondent = reloaded(respondent)
+  expect respondent.limit() == 5
+  respondent.set_limit(27)
+  expect respondent.left() == 3
+}
+
+test "too few bytes cost nothing" {
+  var respondent = with_limit(9)
+  expect respondent.report(yes_or_no("A", 3), :choice("yes"), [0; 7]) fails :too_few_random_bytes(8)
+  expect respondent.left() == 9
+}
+
+// 1.001 to the power 2,303 is 9.993, and has 6,910 digits, which is more than JSON reads as a
+// number.
+test "a spending of thousands of digits is saved exactly" {
+  var respondent = Respondent.new()
+  for at in 0..2302 { _ = say_yes(edit respondent, "{at}", 1.001) }
+  respondent.set_limit(10)
+
+  respondent = reloaded(respondent)
+  expect respondent.left() == 1.001
+  _ = say_yes(edit respondent, "the last", 1.001)
+  expect say_yes(edit respondent, "one more", 1.001) fails :over_limit
+}
+
+test "a saved limit or spending that's damaged can't be read" {
+  var respondent = with_limit(9)
+  _ = say_yes(edit respondent, "A", 3)
+  saved = json.encode(respondent)
+  expect saved.ends_with(`"spending":{"counts":[["3.000",1]]},"limit":"9.000"}`)
+
+  (good, bad) = each(
+    (`"9.000"`, `"1.000"`),
+    (`"9.000"`, `"9.0005"`),
+    (`"3.000"`, `"0.500"`),
+    (`"3.000",1`, `"3.000",0`),
+    (`"3.000",1`, `"3.000",2`),
+    (`"3.000",1`, `"3.000",2],["2.000",-1`),
+    (`"3.000",1`, `"3.000",1],["3",1`),
+    (`1]]},"limit":"9.000"`, `9000000000000]]}`),
+    (`"spending":{"counts":[["3.000",1]]},`, ""),
+  )
+
+  expect json.try_decode<Respondent>(saved.replace(good, bad)) is none
+}
