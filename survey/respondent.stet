@@ -68,13 +68,14 @@ pub AnswerError is Shown {
   }
 }
 
-pub type LimitError = older_reports_need_a_ratio
+pub type LimitError = older_reports_need_a_ratio | every_cost_is_known
 
 pub LimitError is Shown {
   fn text(self) -> Text {
     match self {
       :older_reports_need_a_ratio =>
         "a limit needs a ratio to be stated for the older reports first"
+      :every_cost_is_known => "the older reports already have a ratio, or there are none"
     }
   }
 }
@@ -88,10 +89,19 @@ pub fn Respondent.limit(self) -> Ratio? { @quoted_limit?.ratio }
 // The limit divided by the spending, rounded down and at least 1, or none if there's no limit.
 pub fn Respondent.left(self) -> Allowance? { @spending.left_of(try @limit()) }
 
-// Sets, raises or lowers the limit, even to below what's been spent.
+// Sets, raises or lowers the limit, even to below what's been spent. A memory that holds reports
+// from before there were limits needs `state_older_ratio` first.
 pub fn Respondent.set_limit(edit self, limit: Ratio) fails LimitError {
   if @older_reports() > 0 { fail :older_reports_need_a_ratio }
   @quoted_limit = QuotedRatio { ratio: limit }
+}
+
+// Counts each report from before there were limits once, at this ratio. It can't be stated again,
+// so if their ratios differed, give the highest.
+pub fn Respondent.state_older_ratio(edit self, ratio: Ratio) fails LimitError {
+  older = @older_reports()
+  if older == 0 { fail :every_cost_is_known }
+  @spending.add(ratio, older)
 }
 
 // How many reports have a cost that isn't known.

@@ -55,6 +55,14 @@ test "what the first release saved and sent still means the same" {
   }
 }
 
+test "each of the first release's reports counts once at the ratio that's stated" {
+  var respondent = json.decode<Respondent>(first_respondent)
+  expect respondent.set_limit(96) fails :older_reports_need_a_ratio
+  respondent.state_older_ratio(2)
+  respondent.set_limit(96)
+  expect respondent.left() == 3
+}
+
 test "a report holds only the fingerprint and the reply" {
   question = Question.single_choice("pet", ["cat", "dog"], 3)
   var respondent = Respondent.new()

@@ -113,3 +113,39 @@ test "a saved limit or spending that's damaged can't be read" {
 
   expect json.try_decode<Respondent>(saved.replace(good, bad)) is none
 }
+
+// The last release without limits saved this, after "yes" to A and an age of 40. Don't write it
+// again to mend a test.
+const older_memory = `{"replies":[`
+  + `[{"fingerprint":"4fe071688f9eea83dee2d1cdc2d2eb200ab240d3d4e5646ae7e53c19e64622f0",`
+  + `"truth":{"choice":0}},{"direct":0}],`
+  + `[{"fingerprint":"9f496b0a3bd9ae066b1eb9a0851b89ec318d854a40d8c655875c6b5d83ca1140",`
+  + `"truth":{"level":"1252556696362994245"}},{"rounding":false}]]}`
+
+test "an older memory takes a limit once a ratio is stated for its reports" {
+  var respondent = json.decode<Respondent>(older_memory)
+  expect respondent.limit() is none and respondent.left() is none
+  expect respondent.report(yes_or_no("A", 3), :choice("yes"), []).reply == :direct(0)
+  expect respondent.report(Question.number("age", 18, 99, 3), :number(40), []).reply
+    == :rounding(is_high: false)
+  _ = say_yes(edit respondent, "B", 2)
+
+  respondent = reloaded(respondent)
+  expect respondent.set_limit(100) fails :older_reports_need_a_ratio
+  expect respondent.limit() is none
+
+  respondent.state_older_ratio(3)
+  if each(false, true) { respondent = reloaded(respondent) }
+  respondent.set_limit(100)
+  expect respondent.left() == 5.555
+  expect respondent.state_older_ratio(each(2, 3)) fails :every_cost_is_known
+  expect respondent.left() == 5.555
+}
+
+test "a memory with no older reports takes a limit, and no ratio for them" {
+  var respondent = each(Respondent.new(), json.decode<Respondent>(`{"replies":[]}`))
+  _ = say_yes(edit respondent, "A", 3)
+  expect respondent.state_older_ratio(2) fails :every_cost_is_known
+  respondent.set_limit(9)
+  expect respondent.left() == 3
+}
