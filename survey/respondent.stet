@@ -1,5 +1,7 @@
 // The side that runs on a respondent's device.
 
+part form
+
 import json { Json }
 import ./mechanism { Level, Ratio, Reply, Truth, tickets_from }
 import ./question { Answer, Question }
@@ -107,10 +109,11 @@ pub fn Respondent.state_older_ratio(edit self, ratio: Ratio) fails LimitError {
 // How many reports have a cost that isn't known.
 fn Respondent.older_reports(self) -> Size { @replies.size - @spending.reports() }
 
-// Whether a new report at each of these ratios would keep to the limit.
+// Whether a new report at each of these ratios would keep to the limit. Making none always does,
+// even if the limit has been lowered below the spending.
 fn Respondent.can_spend(self, ratios: [Ratio]) -> Bool {
   limit = @limit() else return true
-  @spending.can_add(ratios, limit)
+  ratios.is_empty() or @spending.can_add(ratios, limit)
 }
 
 // Returns the report to send for a true answer. If this person has given that answer to the

@@ -2,23 +2,10 @@
 
 import deniable { Answer, Question, Ratio, Report, Respondent }
 import json
-
-fn yes_or_no(name: Str, ratio: Ratio) -> Question {
-  Question.single_choice(name, ["yes", "no"], ratio)
-}
-
-fn with_limit(limit: Ratio) -> Respondent {
-  var respondent = Respondent.new()
-  respondent.set_limit(limit)
-  respondent
-}
+import ./helpers { reloaded, with_limit, yes_or_no }
 
 fn say_yes(edit respondent: Respondent, name: Str, ratio: Ratio) -> Report {
   respondent.report(yes_or_no(name, ratio), :choice("yes"), [0; 8])
-}
-
-fn reloaded(respondent: Respondent) -> Respondent {
-  json.decode<Respondent>(json.encode(respondent))
 }
 
 test "new reports use up the limit, and remembered ones are still returned" {

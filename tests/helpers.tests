@@ -1,0 +1,16 @@
+import deniable { Question, Ratio, Respondent }
+import json
+
+pub fn yes_or_no(name: Str, ratio: Ratio) -> Question {
+  Question.single_choice(name, ["yes", "no"], ratio)
+}
+
+pub fn with_limit(limit: Ratio) -> Respondent {
+  var respondent = Respondent.new()
+  respondent.set_limit(limit)
+  respondent
+}
+
+pub fn reloaded(respondent: Respondent) -> Respondent {
+  json.decode<Respondent>(json.encode(respondent))
+}
