@@ -27,6 +27,7 @@ pub type QuestionError = question.QuestionError
 pub type Respondent = respondent.Respondent
 pub type AnswerError = respondent.AnswerError
 pub type LimitError = respondent.LimitError
+pub type FormError = respondent.FormError
 pub type FormTooLarge = respondent.FormTooLarge
 pub type Allowance = spending.Allowance
 pub type Report = report.Report

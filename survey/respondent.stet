@@ -159,11 +159,16 @@ pub fn Respondent.report(edit self, question: Question, answer: Answer, random: 
   needed = question.random_bytes_needed()
   if random.size < needed { fail :too_few_random_bytes(needed) }
 
+  Report { fingerprint: question.fingerprint, reply: @new_reply(question, asked, random) }
+}
+
+// Randomizes an answer, remembers the reply, and adds its ratio to the spending.
+fn Respondent.new_reply(edit self, question: Question, asked: Asked, random: [u8]) -> Reply {
   mechanism = question.mechanism()
-  reply = mechanism.reply(truth, tickets_from(random, mechanism.tickets_needed()))
+  reply = mechanism.reply(asked.truth, tickets_from(random, mechanism.tickets_needed()))
   @replies[asked] = reply
   @spending.add(question.ratio, 1)
-  Report { fingerprint: question.fingerprint, reply }
+  reply
 }
 
 internal spec fn Respondent.remembered(self, question: Question, answer: Answer) -> Reply? {

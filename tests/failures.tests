@@ -16,3 +16,14 @@ test "a refused answer's message is the same whatever the answer was" (secret: T
     _ = respondent.report(question, :number(number.floor_mod(10)), [])
   }) == "a report for this question needs 8 random bytes"
 }
+
+test "a refused form's message names the question, and not the answer" (secret: Text, number: Int) {
+  var respondent = Respondent.new()
+  form: List<(Question, Answer)> = [
+    (Question.number("first", 0, 9, 3), :number(number.floor_mod(10))),
+    (Question.number("second", 0, 9, 3), each(Answer.choice(secret), :number(max(number, 10)))),
+  ]
+
+  expect message_of(() => { _ = respondent.report_form(form, [0; 16]) })
+    == "question 2 of the form doesn't allow that answer"
+}
