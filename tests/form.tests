@@ -102,3 +102,15 @@ test "questions that only share a name aren't repeats" {
   form: List<(Question, Answer)> = [(x(), :choice("no")), (yes_or_no("X", 3), :choice("no"))]
   expect respondent.report_form(form, [0; 16]).size == 2 and respondent.left() == 1
 }
+
+// Exact arithmetic in Python gave this count.
+test "the highest limit allows 36,778 reports at the lowest ratio, and no more" {
+  set_time_limit(120s)
+  form = List.filled_by(36_779, at => (yes_or_no("{at}", 1.001), Answer.choice("yes")))
+  bytes = List.filled(8 * form.size, u8(0))
+  var respondent = with_limit(9_223_372_036_854_775.807)
+  _ = respondent.report_form(form[..20_000], bytes)
+  expect respondent.report_form(form, bytes) fails :over_limit
+  expect respondent.report_form(form[..36_778], bytes).size == 36_778
+  expect respondent.report_form(form, bytes) fails :over_limit
+}

@@ -80,6 +80,14 @@ test "a spending of thousands of digits is saved exactly" {
   expect say_yes(edit respondent, "one more", 1.001) fails :over_limit
 }
 
+// Work that grew with the reports so far would run out of steps.
+test "without a limit, a report is as quick after 200,000 others" {
+  question = Question.number("q", 0, 200_000, 3)
+  var respondent = Respondent.new()
+  for number in 0..=200_000 { _ = respondent.report(question, :number(number), [0; 8]) }
+  expect respondent.left() is none
+}
+
 test "a saved limit or spending that's damaged can't be read" {
   var respondent = with_limit(9)
   _ = say_yes(edit respondent, "A", 3)

@@ -1,0 +1,190 @@
+// Compares a Respondent with a slow, plain model of the rules for limits and forms.
+
+import big { Integer }
+import deniable { Answer, Question, Ratio, Report, Respondent }
+import json
+import random
+import ./helpers { reloaded, yes_or_no }
+
+// With so few questions and answers, steps often repeat one. Answer 2 is never allowed.
+type Which = Int where 0 <= it < 5
+type Said = Int where 0 <= it < 3
+data Entry { which: Which, said: Said }
+type Entries = List<Entry> where it.size <= 4
+
+// Most of the limits are products of the questions' ratios, so that they can be reached exactly.
+const ratios: [Ratio; 5] = [2, 3, 2.5, 1.5, 1.001]
+const limits: [Ratio; 10] = [1.001, 2, 3.003, 6, 7.5, 15, 22.5, 44.999, 90, 1000]
+const bytes_of: [Int; 5] = [8, 16, 8, 56, 8]
+type Limit = Int where 0 <= it < 10
+type Supply = enough | one_short | nothing
+
+type Step =
+  | single(Entry, Supply)
+  | form(Entries, Supply)
+  | set_limit(Limit)
+  | state_older(Which)
+  | reload
+
+fn question_of(which: Which) -> Question {
+  ratio = ratios[which]
+  match which {
+    1 => Question.multiple_choice("q", ["yes", "no"], ratio)
+    2 => Question.number("q", 0, 1, ratio)
+    3 => Question.single_choice("q", ["yes", "no", "c", "d", "e", "f", "g"], ratio)
+    else => yes_or_no("q", ratio)
+  }
+}
+
+fn Entry.answer(self) -> Answer {
+  word = ["yes", "no", "maybe"][@said]
+  match @which {
+    1 => :choices([word])
+    2 => :number(@said)
+    else => :choice(word)
+  }
+}
+
+data Model {
+  reports: Map<Entry, Report> = Map(),
+  costs: List<Ratio> = [],
+  unknown_costs: Int = 0,
+  limit: Ratio? = none,
+}
+
+// The limit divided by the product of the costs, in thousandths and rounded down.
+fn thousandths_left(limit: Ratio, costs: [Ratio]) -> Int {
+  var top = Integer.from_int(limit.units), bottom = Integer.from_int(1)
+  for cost in costs {
+    top = top.mul_int(1000)
+    bottom = bottom.mul_int(cost.units)
+  }
+
+  top.div_rem_floor(bottom)?.quotient.to_int() else panic("it's no more than the limit")
+}
+
+fn Model.fits(self, more: [Ratio]) -> Bool {
+  limit = @limit else return true
+  more.is_empty() or thousandths_left(limit, @costs + more) >= 1000
+}
+
+type Outcome = reports(List<Report>) | twice | not_allowed(Int) | over_limit | too_few(i128)
+
+fn Model.answer(edit self, entries: [Entry], bytes: [u8]) -> Outcome {
+  if Set.of(entries.map(entry => entry.which)).size < entries.size { return :twice }
+  if entries.find_where(entry => entry.said == 2) is some(at) { return :not_allowed(at) }
+
+  costs = entries.filter(entry => not @reports.has(entry)).map(entry => ratios[entry.which])
+  if not @fits(costs) { return :over_limit }
+  if not costs.is_empty() and bytes.size < bytes_for(entries) {
+    return :too_few(bytes_for(entries))
+  }
+
+  @costs += costs
+  for at, entry in entries {
+    if @reports.has(entry) { continue }
+    var stranger = Respondent.new()
+    stretch = bytes[bytes_for(entries[..at])..bytes_for(entries[..at + 1])]
+    @reports[entry] = stranger.report(question_of(entry.which), entry.answer(), stretch)
+  }
+
+  :reports(entries.map(entry => @reports[entry]))
+}
+
+fn bytes_for(entries: [Entry]) -> Int { entries.sum(entry => bytes_of[entry.which]) }
+
+fn Supply.bytes(self, entries: [Entry], edit rng: random.Rng) -> List<u8> {
+  rng.bytes(match self {
+    :enough => bytes_for(entries)
+    :one_short => max(bytes_for(entries) - 1, 0)
+    :nothing => 0
+  })
+}
+
+fn answer_single(edit respondent: Respondent, entry: Entry, bytes: [u8]) -> Outcome {
+  question = question_of(entry.which)
+  report = respondent.report(question, entry.answer(), bytes) catch e {
+    return match e {
+      :not_allowed => :not_allowed(0)
+      :over_limit => :over_limit
+      :too_few_random_bytes(needed) => :too_few(needed)
+    }
+  }
+
+  :reports([report])
+}
+
+fn answer_form(edit respondent: Respondent, entries: [Entry], bytes: [u8]) -> Outcome {
+  form = entries.map(entry => (question_of(entry.which), entry.answer()))
+  reports = respondent.report_form(form, bytes) catch e {
+    return match e {
+      :repeated_question => :twice
+      :not_allowed(at) => :not_allowed(at)
+      :over_limit => :over_limit
+      :too_few_random_bytes(needed) => :too_few(needed)
+    }
+  }
+
+  :reports(reports)
+}
+
+// The memory as a release without limits would have saved it.
+fn as_older(respondent: Respondent) -> Respondent {
+  json.decode<Respondent>(json.encode(respondent).cut_text(`,"spending"`).0 + "}")
+}
+
+test "a respondent agrees with the model" (older: Entries, steps: List<Step>, seed: u32) {
+  var respondent = Respondent.new(), model = Model {}, rng = random.new(seed)
+  for entry in if each(false, true) { older[..] } else { older[..0] } {
+    bytes = Supply.enough.bytes([entry], edit rng)
+    expect answer_single(edit respondent, entry, bytes) == model.answer([entry], bytes)
+  }
+
+  respondent = as_older(respondent)
+  model.unknown_costs = model.reports.size
+  model.costs.clear()
+
+  for step in steps {
+    before = json.encode(respondent)
+    was = copy model
+    take_step(edit respondent, edit model, step, edit rng)
+    expect (json.encode(respondent) == before) == (model == was)
+    expect respondent.limit() == model.limit
+    expect respondent.left()?.units
+      == model.limit.map(limit => max(thousandths_left(limit, model.costs), 1000))
+  }
+}
+
+fn take_step(edit respondent: Respondent, edit model: Model, step: Step, edit rng: random.Rng) {
+  match step {
+    :single(entry, supply) => {
+      bytes = supply.bytes([entry], edit rng)
+      expect answer_single(edit respondent, entry, bytes) == model.answer([entry], bytes)
+    }
+    :form(entries, supply) => {
+      questions = entries.map(entry => question_of(entry.which))
+      expect Respondent.random_bytes_needed(questions) == bytes_for(entries)
+      expect respondent.fits_limit(questions)
+        == model.fits(entries.map(entry => ratios[entry.which]))
+
+      bytes = supply.bytes(entries, edit rng)
+      expect answer_form(edit respondent, entries, bytes) == model.answer(entries, bytes)
+    }
+    :set_limit(at) if model.unknown_costs > 0 => {
+      expect respondent.set_limit(limits[at]) fails :older_reports_need_a_ratio
+    }
+    :set_limit(at) => {
+      respondent.set_limit(limits[at])
+      model.limit = limits[at]
+    }
+    :state_older(which) if model.unknown_costs == 0 => {
+      expect respondent.state_older_ratio(ratios[which]) fails :every_cost_is_known
+    }
+    :state_older(which) => {
+      respondent.state_older_ratio(ratios[which])
+      model.costs += List.filled(model.unknown_costs, ratios[which])
+      model.unknown_costs = 0
+    }
+    :reload => respondent = reloaded(respondent)
+  }
+}
