@@ -6,7 +6,7 @@ import json { Json }
 import ./mechanism { Level, Ratio, Reply, Truth, tickets_from }
 import ./question { Answer, Question }
 import ./report { Report }
-import ./spending { Allowance, QuotedRatio, Spending }
+import ./spending { Allowance, Product, QuotedRatio, Spending }
 
 // One person's memory of what they've reported. Without it, a collector could ask again and again,
 // and average the noise away. It holds their true answers, so it must stay on their device.
@@ -16,10 +16,10 @@ pub type Respondent {
   spending: Spending = Spending.new(),
   quoted_limit: QuotedRatio? = none,
 }
-  claim @spending.reports() <= @replies.size
+  claim @spending.reports <= @replies.size
 
   // A limit covers every report.
-  claim if @quoted_limit is not none { @spending.reports() == @replies.size }
+  claim if @quoted_limit is not none { @spending.reports == @replies.size }
 
 pub Respondent is Json {
   is_saved = true
@@ -82,18 +82,33 @@ pub LimitError is Shown {
   }
 }
 
-pub fn Respondent.new() -> Respondent { Respondent { replies: Map() } }
+pub fn Respondent.new() -> Respondent {
+  claim result.limit() is none and result.spent() == Product.one() and result.older_reports() == 0
+
+  Respondent { replies: Map() }
+}
 
 // The most that this person's spending may reach, if there's a limit. Their spending is the product
 // of the ratios of all their reports, where one that's repeated counts once.
 pub fn Respondent.limit(self) -> Ratio? { @quoted_limit?.ratio }
 
 // The limit divided by the spending, rounded down and at least 1, or none if there's no limit.
-pub fn Respondent.left(self) -> Allowance? { @spending.left_of(try @limit()) }
+pub fn Respondent.left(self) -> Allowance? {
+  claim (result is none) == (@limit() is none)
+  claim if @limit() is some(limit) and result is some(left) {
+    left.units == max(limit.units * @spent().denominator / @spent().numerator, 1000)
+  }
+
+  @spending.left_of(try @limit())
+}
 
 // Sets, raises or lowers the limit, even to below what's been spent. A memory that holds reports
 // from before there were limits needs `state_older_ratio` first.
 pub fn Respondent.set_limit(edit self, limit: Ratio) fails LimitError {
+  claim succeeds == ((old self).older_reports() == 0)
+  claim if succeeds { @limit() == limit } else { identical(self, old self) }
+  claim identical(self, Respondent { ..old self, quoted_limit: @quoted_limit })
+
   if @older_reports() > 0 { fail :older_reports_need_a_ratio }
   @quoted_limit = QuotedRatio { ratio: limit }
 }
@@ -101,17 +116,25 @@ pub fn Respondent.set_limit(edit self, limit: Ratio) fails LimitError {
 // Counts each report from before there were limits once, at this ratio. It can't be stated again,
 // so if their ratios differed, give the highest.
 pub fn Respondent.state_older_ratio(edit self, ratio: Ratio) fails LimitError {
+  spec count = (old self).older_reports()
+
+  claim succeeds == (count > 0)
+  claim @older_reports() == 0 and @spent() == (old self).spent().times(ratio, count)
+  claim identical(@replies, old @replies) and @limit() == (old self).limit()
+
   older = @older_reports()
   if older == 0 { fail :every_cost_is_known }
   @spending.add(ratio, older)
 }
 
 // How many reports have a cost that isn't known.
-fn Respondent.older_reports(self) -> Size { @replies.size - @spending.reports() }
+fn Respondent.older_reports(self) -> Size { @replies.size - @spending.reports }
 
 // Whether a new report at each of these ratios would keep to the limit. Making none always does,
 // even if the limit has been lowered below the spending.
 fn Respondent.can_spend(self, ratios: [Ratio]) -> Bool {
+  claim result == @affords(ratios)
+
   limit = @limit() else return true
   ratios.is_empty() or @spending.can_add(ratios, limit)
 }
@@ -127,9 +150,11 @@ pub fn Respondent.report(edit self, question: Question, answer: Answer, random: 
     .map(known => Asked { fingerprint: question.fingerprint, truth: known })
   spec earlier = (old self).remembered(question, answer)
   spec has_enough = random.size >= question.random_bytes_needed()
-  spec is_in_limit = (old self).can_spend([question.ratio])
+  spec is_in_limit = (old self).affords([question.ratio])
 
   claim succeeds == (key is not none and (earlier is not none or (is_in_limit and has_enough)))
+  claim (fails :not_allowed) == (key is none)
+  claim (fails :over_limit) == (key is not none and earlier is none and not is_in_limit)
   claim if fails { identical(self, old self) }
   claim if succeeds {
     result.fingerprint == question.fingerprint and @remembered(question, answer) == result.reply
@@ -150,6 +175,12 @@ pub fn Respondent.report(edit self, question: Question, answer: Answer, random: 
         .gives(known, tickets_from(random, question.mechanism().tickets_needed()), result.reply)
   }
 
+  // A new report is paid for, and never passes the limit.
+  claim @limit() == (old self).limit() and @older_reports() == (old self).older_reports()
+  claim if succeeds and earlier is none {
+    @spent() == (old self).spent().times(question.ratio, 1) and @is_within_limit()
+  }
+
   truth = question.truth_of(answer) else fail :not_allowed
   asked = Asked { fingerprint: question.fingerprint, truth }
   if @replies.get(asked) is some(reply) { return Report { fingerprint: asked.fingerprint, reply } }
@@ -162,8 +193,21 @@ pub fn Respondent.report(edit self, question: Question, answer: Answer, random: 
   Report { fingerprint: question.fingerprint, reply: @new_reply(question, asked, random) }
 }
 
-// Randomizes an answer, remembers the reply, and adds its ratio to the spending.
+// Randomizes an answer, remembers the reply, and adds its ratio to the spending. The caller has
+// checked the limit, which a form does once for all of its reports.
 fn Respondent.new_reply(edit self, question: Question, asked: Asked, random: [u8]) -> Reply {
+  proved require not @replies.has(asked), question.mechanism().accepts(asked.truth)
+  proved require random.size >= question.random_bytes_needed()
+  claim @replies.get(asked) == result
+  claim every other: Asked {
+    other == asked or @replies.get(other) == (old @replies).get(other)
+  }
+
+  claim question.mechanism()
+    .gives(asked.truth, tickets_from(random, question.mechanism().tickets_needed()), result)
+  claim @limit() == (old self).limit() and @older_reports() == (old self).older_reports()
+  claim @spent() == (old self).spent().times(question.ratio, 1)
+
   mechanism = question.mechanism()
   reply = mechanism.reply(asked.truth, tickets_from(random, mechanism.tickets_needed()))
   @replies[asked] = reply
@@ -173,4 +217,16 @@ fn Respondent.new_reply(edit self, question: Question, asked: Asked, random: [u8
 
 internal spec fn Respondent.remembered(self, question: Question, answer: Answer) -> Reply? {
   @replies.get(Asked { fingerprint: question.fingerprint, truth: try question.truth_of(answer) })
+}
+
+internal spec fn Respondent.spent(self) -> Product { @spending.total() }
+
+internal spec fn Respondent.is_within_limit(self) -> Bool {
+  if @limit() is some(limit) { @spent().is_within(limit) } else { true }
+}
+
+// Whether the limit allows a new report at each of these ratios.
+internal spec fn Respondent.affords(self, ratios: [Ratio]) -> Bool {
+  limit = @limit() else return true
+  ratios.size == 0 or @spent().times_each(ratios).is_within(limit)
 }

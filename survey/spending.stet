@@ -1,5 +1,7 @@
 // Works out, with no rounding, how much privacy a person's reports have used together.
 
+part product
+
 import big { Nat }
 import json { Json }
 import ./mechanism { Ratio, ratio_scale }
@@ -25,41 +27,72 @@ type ThreePlaces = Decimal(3)
 
 // The product of the ratios of some reports. That gains digits with every report, so only the
 // number of reports at each ratio is kept, and they're multiplied out when a limit calls for it.
-internal type Spending { counts: Map<QuotedRatio, Size> }
-  claim @counts.values().sum() <= Size.max_items()
+internal type Spending { internal readonly reports: Size, counts: Map<QuotedRatio, Size> }
+  claim @reports == @counts.values().sum()
 
 pub Spending is Json
 
-internal fn Spending.new() -> Spending { Spending { counts: Map() } }
-
-// How many reports it covers.
-internal fn Spending.reports(self) -> Size { @counts.values().sum() }
+internal fn Spending.new() -> Spending { Spending { reports: 0, counts: Map() } }
 
 internal fn Spending.add(edit self, ratio: Ratio, reports: Size) {
-  proved require @reports() + reports <= Size.max_items()
+  proved require @reports + reports <= Size.max_items()
+  claim @reports == old @reports + reports
+  claim @total() == (old self).total().times(ratio, reports)
 
+  spec before = @counts.entry_list()
   key = QuotedRatio { ratio }
   @counts[key] = (@counts.get(key) else 0) + reports
+  @reports += reports
+  proof one_count_grows(
+    before,
+    @counts.entry_list(),
+    before.find_where(count => count.key == key) else -1,
+    reports,
+  )
 }
 
 // Whether it would be within the limit after one more report at each of these ratios.
 internal fn Spending.can_add(self, ratios: [Ratio], limit: Ratio) -> Bool {
+  claim result == @total().times_each(ratios).is_within(limit)
+
+  proof more_never_fits(@total(), ratios, 0, limit)
   var room = @room_under(limit) else return false
-  for ratio in ratios { room = room.after(ratio, 1) else return false }
+  for at, ratio in ratios {
+    invariant room.is_left(limit, @total().times_each(ratios[..at]))
+
+    proof more_never_fits(@total(), ratios, at + 1, limit)
+    proof room_shrinks(room, limit, @total().times_each(ratios[..at]), ratio, 1)
+    room = room.after(ratio, 1) else return false
+  }
+
   true
 }
 
 // The limit divided by the spending, rounded down, and at least 1.
 internal fn Spending.left_of(self, limit: Ratio) -> Allowance {
+  claim result.units == max(limit.units * @total().denominator / @total().numerator, 1000)
+
   room = @room_under(limit) else return 1
+  proof room_rounds_down(limit, @total())
   room.rounded_down()
 }
 
 // Returns none if the spending is above the limit. It stops as soon as that's known, so a great
 // many different ratios aren't all multiplied.
 fn Spending.room_under(self, limit: Ratio) -> Room? {
+  claim (result is not none) == @total().is_within(limit)
+  claim if result is some(room) { room.is_left(limit, @total()) }
+
+  counts = @counts.entry_list()
   var room = Room { numerator: nat(limit.units), denominator: nat(ratio_scale) }
-  for key, reports in @counts { room = try room.after(key.ratio, reports) }
+  for at, count in counts {
+    invariant room.is_left(limit, total_of(counts[..at]))
+
+    proof the_rest_never_fits(counts, at + 1, limit)
+    proof room_shrinks(room, limit, total_of(counts[..at]), count.key.ratio, count.value)
+    room = try room.after(count.key.ratio, count.value)
+  }
+
   room
 }
 
@@ -68,15 +101,34 @@ data Room { numerator: Nat, denominator: Nat }
 
 // Returns none if that many reports at the ratio don't fit.
 fn Room.after(self, ratio: Ratio, reports: Size) -> Room? {
+  spec top = @numerator.value() * Int(1000).power(reports)
+  spec bottom = @denominator.value() * ratio.units.power(reports)
+
+  claim (result is not none) == (top >= bottom)
+  claim if result is some(room) {
+    room.numerator.value() == top and room.denominator.value() == bottom
+  }
+
+  proof powers_agree(1000, reports)
+  proof powers_agree(ratio.units, reports)
   numerator = @numerator.mul(nat(ratio_scale).pow(reports))
   denominator = @denominator.mul(nat(ratio.units).pow(reports))
   if numerator.compare(denominator) < 0 { none } else { Room { numerator, denominator } }
 }
 
 fn Room.rounded_down(self) -> Allowance {
+  proved require @denominator.value() > 0
+  proved require 1000 <= @numerator.value() * 1000 / @denominator.value() <= Int.max_value()
+  claim result.units == @numerator.value() * 1000 / @denominator.value()
+
   division = @numerator.mul(nat(ratio_scale)).div_rem(@denominator) else panic("no ratio is 0")
   units = division.quotient.to_u64() else panic("what's left is no more than the limit")
   Allowance.units(Int(units))
 }
 
-fn nat(number: Int) -> Nat { Nat.from_u64(u64(number)) }
+fn nat(number: Int) -> Nat {
+  proved require number >= 0
+  claim result.value() == number
+
+  Nat.from_u64(u64(number))
+}

@@ -92,7 +92,7 @@ test "a saved limit or spending that's damaged can't be read" {
   var respondent = with_limit(9)
   _ = say_yes(edit respondent, "A", 3)
   saved = json.encode(respondent)
-  expect saved.ends_with(`"spending":{"counts":[["3.000",1]]},"limit":"9.000"}`)
+  expect saved.ends_with(`"spending":{"reports":1,"counts":[["3.000",1]]},"limit":"9.000"}`)
 
   (good, bad) = each(
     (`"9.000"`, `"1.000"`),
@@ -102,8 +102,9 @@ test "a saved limit or spending that's damaged can't be read" {
     (`"3.000",1`, `"3.000",2`),
     (`"3.000",1`, `"3.000",2],["2.000",-1`),
     (`"3.000",1`, `"3.000",1],["3",1`),
-    (`1]]},"limit":"9.000"`, `9000000000000]]}`),
-    (`"spending":{"counts":[["3.000",1]]},`, ""),
+    (`1,"counts":[["3.000",1]]`, `0,"counts":[]`),
+    (`1,"counts":[["3.000",1]]},"limit":"9.000"`, `9000000000,"counts":[["3.000",9000000000]]}`),
+    (`"spending":{"reports":1,"counts":[["3.000",1]]},`, ""),
   )
 
   expect json.try_decode<Respondent>(saved.replace(good, bad)) is none
