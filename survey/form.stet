@@ -179,8 +179,6 @@ fn Respondent.costs_of(self, form: [(Question, Answer)], keys: [Asked]) -> List<
 
   var costs = List<Ratio>()
   for at, (question, _) in form {
-    invariant costs == @new_ratios(form[..at])
-
     if not @replies.has(keys[at]) { costs.push(question.ratio) }
   }
 

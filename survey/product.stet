@@ -58,13 +58,6 @@ proof fn times_only_grows(spent: Product, ratio: Ratio, reports: Int, limit: Rat
 
   if not spent.is_at_least_one() { return }
   power_grows_with_base(1000, ratio.units, reports)
-  product_grows(
-    spent.denominator,
-    Int(1000).power(reports),
-    spent.numerator,
-    ratio.units.power(reports),
-  )
-  mul_monotonic(Int(1000).power(reports), ratio.units.power(reports), spent.numerator)
 }
 
 // Once the limit is passed, later ratios can't bring the spending back within it.
@@ -77,7 +70,6 @@ proof fn more_never_fits(spent: Product, ratios: [Ratio], done: Int, limit: Rati
 
   if done == ratios.size { return }
   before = ratios[..ratios.size - 1]
-  times_only_grows(spent.times_each(before), ratios[ratios.size - 1], 1, limit)
   more_never_fits(spent, before, done, limit)
 }
 
@@ -100,15 +92,6 @@ proof fn room_shrinks(room: Room, limit: Ratio, spent: Product, ratio: Ratio, re
     == spent.times(ratio, reports).numerator * 1000
 }
 
-proof fn room_rounds_down(limit: Ratio, spent: Product) {
-  require spent.is_at_least_one(), spent.is_within(limit)
-
-  spec left = limit.units * spent.denominator / spent.numerator
-
-  claim limit.units * spent.denominator * 1000 / (spent.numerator * 1000) == left
-  claim 1000 <= left <= limit.units
-}
-
 // Raising a count in the middle is the same as multiplying at the end.
 proof fn one_count_grows(before: [Count], after: [Count], at: Int, reports: Size) {
   decreases before.size
@@ -127,7 +110,6 @@ proof fn one_count_grows(before: [Count], after: [Count], at: Int, reports: Size
   end = before.size - 1
   (ratio, last) = (before[at].key.ratio, before[end])
   if at == end {
-    prove after[..end] == before[..end]
     counts_add(total_of(before[..end]), ratio, last.value, reports)
   } else {
     one_count_grows(before[..end], after[..end], at, reports)

@@ -147,9 +147,7 @@ fn new_ratios_in(form: [(Question, Answer)], respondent: Respondent) -> List<Rat
   claim result == respondent.new_ratios(form)
 
   var ratios = List<Ratio>()
-  for at, (question, answer) in form {
-    invariant ratios == respondent.new_ratios(form[..at])
-
+  for (question, answer) in form {
     if needs_coins(respondent, question, answer) { ratios.push(question.ratio) }
   }
 

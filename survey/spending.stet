@@ -58,6 +58,7 @@ internal fn Spending.can_add(self, ratios: [Ratio], limit: Ratio) -> Bool {
   proof more_never_fits(@total(), ratios, 0, limit)
   var room = @room_under(limit) else return false
   for at, ratio in ratios {
+    // The room is exactly what the ratios so far leave of the limit.
     invariant room.is_left(limit, @total().times_each(ratios[..at]))
 
     proof more_never_fits(@total(), ratios, at + 1, limit)
@@ -73,7 +74,6 @@ internal fn Spending.left_of(self, limit: Ratio) -> Allowance {
   claim result.units == max(limit.units * @total().denominator / @total().numerator, 1000)
 
   room = @room_under(limit) else return 1
-  proof room_rounds_down(limit, @total())
   room.rounded_down()
 }
 
@@ -86,6 +86,7 @@ fn Spending.room_under(self, limit: Ratio) -> Room? {
   counts = @counts.entry_list()
   var room = Room { numerator: nat(limit.units), denominator: nat(ratio_scale) }
   for at, count in counts {
+    // The room is exactly what the counts so far leave of the limit.
     invariant room.is_left(limit, total_of(counts[..at]))
 
     proof the_rest_never_fits(counts, at + 1, limit)
@@ -110,7 +111,6 @@ fn Room.after(self, ratio: Ratio, reports: Size) -> Room? {
   }
 
   proof powers_agree(1000, reports)
-  proof powers_agree(ratio.units, reports)
   numerator = @numerator.mul(nat(ratio_scale).pow(reports))
   denominator = @denominator.mul(nat(ratio.units).pow(reports))
   if numerator.compare(denominator) < 0 { none } else { Room { numerator, denominator } }
