@@ -51,7 +51,7 @@
   rounds long numbers, as JavaScript's does. A question whose bounds or ratio have over 15 digits
   may not. It then becomes a different question, whose reports are refused.
 - Every release reads what earlier ones saved. The first release can't read a later `Respondent`
-  that holds a number.
+  that holds a number, and a release from before there were limits drops the limit and the spending.
 - A report whose reply doesn't fit its question's scheme or options is refused.
 - Only a single choice has two schemes. A multiple choice is always a spot check, even where another
   scheme has less noise, since a change would make devices report again.

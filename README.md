@@ -18,6 +18,7 @@ fn main() {
 
   // On a person's device. Save the Respondent before sending, and load it the next time.
   var respondent = Respondent.new()
+  respondent.set_limit(27)  // This covers all their reports, such as three at a ratio of 3.
   random = Random.bytes(question.random_bytes_needed())
   sent = json.encode(respondent.report(question, :choice("sometimes"), random))
 
@@ -46,6 +47,8 @@ surveys 20,000 made-up people, and gets each share to within about two percentag
   more private, and needs more people.
 - **A single choice** gets whichever of its two schemes has less noise. At a ratio of 3, the change
   comes at 10 options. `question.scheme()` says which was chosen.
+- **A multiple choice** always gets a spot check. For two or three options at a high ratio (from
+  about 4 with two, or 8 with three), a single choice among the combinations has less noise.
 - **An estimate** has a `value`, and a range from `low` to `high` at 95% confidence, or at another,
   as in `shares(0.99)`. It's none until some report bears on it. To add or average estimates, use
   their `unbiased` field, which isn't kept within the possible range. The range covers the noise of
@@ -53,17 +56,65 @@ surveys 20,000 made-up people, and gets each share to within about two percentag
 - **`tally.merge(other)`** combines tallies from several servers or days.
 - Questions, reports, tallies and respondents all go through `json.encode` and `json.decode`.
 
+## A limit on all of a person's reports
+The ratio covers one report. At a ratio of 3, a collector who rewords a question 15 times guesses
+98.6% of answers, against 75% from one. A limit covers the reports together. A person's *spending*
+starts at 1, and each new report multiplies it by its question's ratio, exactly. A new report that
+would take it above the limit fails with `:over_limit`. A remembered one is free, and always
+returned. Spending is counted with or without a limit, and never runs down.
+
+```stet
+import surveys/deniable { Question, Respondent }
+
+fn main() {
+  smokes = Question.single_choice("Do you smoke?", ["yes", "no"], 2)
+  drinks = Question.number("How many drinks do you have in a week?", 0, 30, 3)
+
+  var respondent = Respondent.new()
+  respondent.set_limit(10)
+
+  // Ask before the person answers, so that staying silent doesn't depend on what they'd say.
+  if not respondent.fits_limit([smokes, drinks]) { return }
+
+  // A form is answered whole, or else it's refused and changes nothing.
+  random = Random.bytes(Respondent.random_bytes_needed([smokes, drinks]))
+  reports = respondent.report_form([(smokes, :choice("no")), (drinks, :number(4))], random)
+  if respondent.left() is some(left) {
+    Console.print("{reports.size} reports leave {left}")  // 2 reports leave 1.666
+  }
+}
+```
+
+- **`set_limit(ratio)`** sets, raises or lowers the limit, even below the spending. A new
+  `Respondent` has none. The limit and the spending are saved with it.
+- **`limit()` and `left()`** are none without a limit. What's left is the limit divided by the
+  spending, rounded down to three places, and at least 1.
+- **`fits_limit(questions)`** takes every report to be new, so a form that doesn't fit may still be
+  answered if some are remembered.
+- **`report_form(form, random)`** returns a report for each question, in order. Each has its own
+  stretch of the bytes. `Respondent.random_bytes_needed(questions)` adds those up, though none are
+  needed if every report is remembered.
+- **A refusal** gives the first reason that applies, of `:repeated_question`, `:not_allowed`,
+  `:over_limit` and `:too_few_random_bytes`. A form's `:not_allowed(at)` holds the position, from 0,
+  of the first such answer.
+- **A memory from before there were limits** doesn't know what its reports cost. If it holds any,
+  `set_limit` fails with `:older_reports_need_a_ratio` until you call `state_older_ratio(ratio)`.
+  Each then counts once at that ratio. It can't be stated again, so give the highest one used.
+
+**A limit doesn't hide that an answer changed.** A changed answer gets a new report, or is refused
+once the limit is reached, while an unchanged one gets its old report. So a changed report, or
+silence, can still reveal that an answer changed.
+
 ## What your program has to do
 - **Pass fresh, secret random bytes** for each report. Whoever knows them can undo the randomizing.
 - **Keep each person's `Respondent`, on their device only.** It holds their true answers, and the
-  reports to repeat. If it's lost, the next report is a new one, and the two tell more than one did.
-  So if a saved one can't be read, don't start a new one in its place.
+  reports to repeat. If it's lost, so is their spending, and the next report is a new one. The two
+  tell more than one did, so if a saved one can't be read, don't start a new one in its place.
 - **Give everyone an answer that's allowed.** Any other is refused, and sending nothing can give it
   away. Offer an option such as "other", and bring a number within the bounds before you pass it.
-- **Check `question.ratio`** before answering a question that came from the collector, and limit how
-  many you answer. The ratio covers one report. Each other question or changed answer spends it
-  again, and a collector who sees a person's report change knows that their answer did. Round a
-  number that drifts, since even a change of 1 is a new answer.
+- **Set a limit** before answering questions that came from the collector. Without one, any ratio is
+  answered, any number of times. Each other question or changed answer spends its ratio again. Round
+  a number that drifts, since even a change of 1 is a new answer.
 - **Count each person once.** A tally can't spot a repeated report, or a made-up one that's well
   formed. Repeats make the ranges too narrow, so don't merge days on which the same people reported.
 
@@ -75,6 +126,20 @@ surveys 20,000 made-up people, and gets each share to within about two percentag
 - An answer that's given again gets the same report, whatever was asked in between. The same choices
   in another order, or repeated, are the same answer. A `Respondent` reads back from JSON unchanged,
   and so does a report.
+
+**Limits and forms**
+- Each new report multiplies the spending by exactly its question's ratio, and never takes it above
+  the limit. A remembered report, a refusal and a change of limit leave it as it was.
+- So if a new respondent is given a limit, the ratios of all the new reports that they then make
+  multiply to no more than it, over any series of single reports, forms, saves and loads.
+- A report or a form is refused only for the four reasons above, and gives the first that applies.
+  It then changes nothing. Questions are told apart by their fingerprints.
+- A form that's answered has a report for each question, in order. A remembered one is repeated, and
+  a new one is made from that question's own stretch of the bytes, as it would be alone.
+- `left`, `fits_limit` and `Respondent.random_bytes_needed` return just what's described above.
+- A limit can be set exactly when every report's cost is known, and a ratio can be stated exactly
+  when some aren't. It then counts once for each of those. That an older memory loads with all of
+  its reports' costs unknown is only tested.
 
 **Questions and answers**
 - A declaration succeeds exactly when it has enough options and no repeats, or a low bound below its
@@ -120,13 +185,16 @@ No call panics, unless memory runs out.
 - That the default confidence is 95%, and that a fingerprint is the hash of its whole text.
 - That questions and tallies read back from JSON unchanged, and that what the first release saved
   and sent still means the same.
+- That a memory from before there were limits loads with no limit, and repeats its reports.
 - That a saved `Respondent` and a report survive a reader of JSON that rounds long numbers.
 - That a report whose reply doesn't fit the question's scheme or options is refused.
 - That counting stays quick, even with 100,000 options, at ratios of up to 100.
+- That a report without a limit stays quick, however many came before it.
 - That a refused answer's message doesn't depend on the answer.
 
 ## What's checked at run time
 - A question or a tally that's read from JSON is refused unless it keeps the rules of its type, such
-  as that a tally's counts add up.
+  as that a tally's counts add up. So is a `Respondent` that has counted more reports than it holds,
+  or has a limit and has counted fewer.
 - A `Ratio` is above 1, and a `Confidence` is between 0 and 1. Your own code checks that where it
   makes one.
