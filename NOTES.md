@@ -1,10 +1,13 @@
 # Notes
 
 ## Open questions about the spec
-- **Should an earlier release refuse a memory that has a limit?** It reads one, but knows nothing of
-  the limit, and drops it and the spending when it saves. After such a rollback the memory is an
-  older one again, so the program has to state a ratio and set the limit anew. The alternative is a
-  layout that earlier releases can't read, which would leave a rolled-back device unable to report.
+- **May a correction change the ratio?** The ticket doesn't list that as a reason to refuse. But a
+  reply that was made at a higher ratio would break rule 1, and one made at any other would bias the
+  estimates (rule 6). So it's refused whenever there's a reply to carry over. With none, it
+  succeeds, as the ticket says. Refusing then too would show a programmer the mistake sooner.
+- **Which reply wins if an answer was already given to both questions?** The ticket gives each
+  answer the old question's reply, but that would change a report that's been sent (rule 2). So the
+  corrected question keeps the reply that it has, and the other answers are carried over.
 
 ## Rules that must always hold
 1. Whatever my device sends, it's at most the declared ratio likelier under my true answer than
@@ -18,6 +21,9 @@
 7. No new report ever takes my spending above my limit, however the questions are worded, ordered or
    grouped, and however often my memory is saved and loaded.
 8. A form is answered whole, or leaves my memory as it was.
+9. Carrying my answers over never changes my spending or my limit, however often my memory is saved
+   and loaded.
+10. If carrying my answers over is refused, my memory is as it was.
 
 ## Other rules
 - A question's settings are its name, its kind, its ratio, and its bounds or its options in order.
@@ -31,6 +37,11 @@
 - Every earlier answer is remembered, so going back to one gets its first report.
 - A remembered report needs no random bytes. A new one is refused if there are too few, and ignores
   any extra.
+- Carrying over gives each answer that's remembered for the old question at that time, even one that
+  was itself carried over, the same reply under the corrected one. Options are matched by position.
+  It's then a remembered report of the corrected question, and the old question keeps its own.
+- Questions that differ in kind, in their number of options or in their bounds are refused, each for
+  a reason of its own, even with nothing to carry over. Those reasons come before a different ratio.
 - Spending starts at 1, and each new report multiplies it by its question's ratio, exactly, with or
   without a limit. A remembered report and a refusal cost nothing, and time gives nothing back.
 - A limit is a `Ratio`, so it's above 1. It can be changed at any time, even to below the spending,
@@ -45,13 +56,15 @@
 - Asking whether questions fit takes every report to be new, and counts a repeated question each
   time. An empty list always fits, and so does any list when there's no limit.
 - A memory from before there were limits has none. If it holds reports, setting one is refused until
-  a ratio is stated for them, and each then counts once at that ratio. Stating a ratio is refused
-  when no report needs one, whether it was stated before or there never were any.
+  a ratio is stated for them, and each then counts once at that ratio, however often it's carried
+  over. Stating a ratio is refused when no report needs one, whether it was stated before or there
+  never were any.
 - A report and a saved `Respondent`, with its limit and spending, survive a reader of JSON that
   rounds long numbers, as JavaScript's does. A question whose bounds or ratio have over 15 digits
   may not. It then becomes a different question, whose reports are refused.
 - Every release reads what earlier ones saved. The first release can't read a later `Respondent`
-  that holds a number, and a release from before there were limits drops the limit and the spending.
+  that holds a number. A release from before there were limits may read a memory that has one, and
+  drops the limit and the spending. One from before carrying over drops just the carried copies.
 - A report whose reply doesn't fit its question's scheme or options is refused.
 - Only a single choice has two schemes. A multiple choice is always a spot check, even where another
   scheme has less noise, since a change would make devices report again.
