@@ -29,6 +29,7 @@ pub type AnswerError = respondent.AnswerError
 pub type LimitError = respondent.LimitError
 pub type FormError = respondent.FormError
 pub type FormTooLarge = respondent.FormTooLarge
+pub type CarryError = respondent.CarryError
 pub type Allowance = spending.Allowance
 pub type Report = report.Report
 

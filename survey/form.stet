@@ -76,7 +76,7 @@ pub fn Respondent.report_form(edit self, form: [(Question, Answer)], random: [u8
 
   // A remembered reply is repeated, and a new one comes from its question's own bytes.
   claim every asked: Asked {
-    if (old @replies).has(asked) { @replies.get(asked) == (old @replies).get(asked) }
+    if (old self).recall(asked) is not none { @recall(asked) == (old self).recall(asked) }
   }
 
   claim if succeeds {
@@ -110,20 +110,20 @@ pub fn Respondent.report_form(edit self, form: [(Question, Answer)], random: [u8
     invariant @spent() == (old self).spent().times_each((old self).new_ratios(form[..at]))
     invariant if costs.is_empty() { identical(self, old self) }
     invariant every asked: Asked {
-      if (old @replies).has(asked) { @replies.get(asked) == (old @replies).get(asked) }
+      if (old self).recall(asked) is not none { @recall(asked) == (old self).recall(asked) }
     }
 
     invariant every later in at..form.size {
-      @replies.get(keys[later]) == (old @replies).get(keys[later])
+      @recall(keys[later]) == (old self).recall(keys[later])
     }
 
     invariant every done in 0..at {
       reports[done].fingerprint == form[done].0.fingerprint
-        and @replies.get(keys[done]) == reports[done].reply
+        and @recall(keys[done]) == reports[done].reply
     }
 
     invariant every done in 0..at {
-      if not (old @replies).has(keys[done]) {
+      if (old self).recall(keys[done]) is none {
         is_from_own_stretch(form, done, random, reports[done].reply)
       }
     }
@@ -131,7 +131,7 @@ pub fn Respondent.report_form(edit self, form: [(Question, Answer)], random: [u8
     // There may be no bytes, if every report is remembered.
     stretch = rest.first_items(question.random_bytes_needed())
     rest = rest[stretch.size..]
-    reply = @replies.get(keys[at]) else @new_reply(question, keys[at], stretch)
+    reply = @recall(keys[at]) else @new_reply(question, keys[at], stretch)
     reports.push(Report { fingerprint: question.fingerprint, reply })
   }
 
@@ -179,7 +179,7 @@ fn Respondent.costs_of(self, form: [(Question, Answer)], keys: [Asked]) -> List<
 
   var costs = List<Ratio>()
   for at, (question, _) in form {
-    if not @replies.has(keys[at]) { costs.push(question.ratio) }
+    if @recall(keys[at]) is none { costs.push(question.ratio) }
   }
 
   costs

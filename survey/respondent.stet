@@ -1,17 +1,21 @@
 // The side that runs on a respondent's device.
 
-part form
+part carry, form
 
 import json { Json }
 import ./mechanism { Level, Ratio, Reply, Truth, tickets_from }
-import ./question { Answer, Question }
+import ./question { Answer, Kind, Question }
 import ./report { Report }
 import ./spending { Allowance, Product, QuotedRatio, Spending }
 
 // One person's memory of what they've reported. Without it, a collector could ask again and again,
 // and average the noise away. It holds their true answers, so it must stay on their device.
 pub type Respondent {
+  // The replies that were randomized here. Each one is a report that has a cost.
   replies: Map<Asked, Reply>,
+  // Free copies of those, under corrected questions. Among `replies`, they'd make an earlier
+  // release refuse the memory, or count them a second time.
+  carried: Map<Asked, Reply> = Map(),
   // This leaves out any replies that were saved before spending was counted.
   spending: Spending = Spending.new(),
   quoted_limit: QuotedRatio? = none,
@@ -120,11 +124,16 @@ pub fn Respondent.state_older_ratio(edit self, ratio: Ratio) fails LimitError {
 
   claim succeeds == (count > 0)
   claim @older_reports() == 0 and @spent() == (old self).spent().times(ratio, count)
-  claim identical(@replies, old @replies) and @limit() == (old self).limit()
+  claim identical(self, Respondent { ..old self, spending: @spending })
 
   older = @older_reports()
   if older == 0 { fail :every_cost_is_known }
   @spending.add(ratio, older)
+}
+
+// The reply to repeat for an answer, if there is one.
+fn Respondent.recall(self, asked: Asked) -> read Reply? {
+  @replies.get(asked) else @carried.get(asked)
 }
 
 // How many reports have a cost that isn't known.
@@ -164,9 +173,7 @@ pub fn Respondent.report(edit self, question: Question, answer: Answer, random: 
     succeeds and result.reply == reply and identical(self, old self)
   }
 
-  claim every other: Asked {
-    key == other or @replies.get(other) == (old @replies).get(other)
-  }
+  claim every other: Asked { key == other or @recall(other) == (old self).recall(other) }
 
   // A new reply is the one that the privacy proof counts for these random bytes.
   claim if succeeds and earlier is none {
@@ -183,7 +190,7 @@ pub fn Respondent.report(edit self, question: Question, answer: Answer, random: 
 
   truth = question.truth_of(answer) else fail :not_allowed
   asked = Asked { fingerprint: question.fingerprint, truth }
-  if @replies.get(asked) is some(reply) { return Report { fingerprint: asked.fingerprint, reply } }
+  if @recall(asked) is some(reply) { return Report { fingerprint: asked.fingerprint, reply } }
 
   if not @can_spend([question.ratio]) { fail :over_limit }
 
@@ -196,12 +203,10 @@ pub fn Respondent.report(edit self, question: Question, answer: Answer, random: 
 // Randomizes an answer, remembers the reply, and adds its ratio to the spending. The caller has
 // checked the limit, which a form does once for all of its reports.
 fn Respondent.new_reply(edit self, question: Question, asked: Asked, random: [u8]) -> Reply {
-  proved require not @replies.has(asked), question.mechanism().accepts(asked.truth)
+  proved require @recall(asked) is none, question.mechanism().accepts(asked.truth)
   proved require random.size >= question.random_bytes_needed()
-  claim @replies.get(asked) == result
-  claim every other: Asked {
-    other == asked or @replies.get(other) == (old @replies).get(other)
-  }
+  claim @recall(asked) == result
+  claim every other: Asked { other == asked or @recall(other) == (old self).recall(other) }
 
   claim question.mechanism()
     .gives(asked.truth, tickets_from(random, question.mechanism().tickets_needed()), result)
@@ -216,7 +221,7 @@ fn Respondent.new_reply(edit self, question: Question, asked: Asked, random: [u8
 }
 
 internal spec fn Respondent.remembered(self, question: Question, answer: Answer) -> Reply? {
-  @replies.get(Asked { fingerprint: question.fingerprint, truth: try question.truth_of(answer) })
+  @recall(Asked { fingerprint: question.fingerprint, truth: try question.truth_of(answer) })
 }
 
 internal spec fn Respondent.spent(self) -> Product { @spending.total() }

@@ -138,6 +138,18 @@ test "an older memory takes a limit once a ratio is stated for its reports" {
   expect respondent.left() == 5.555
 }
 
+test "an older report that's carried over still counts once" {
+  var respondent = json.decode<Respondent>(older_memory)
+  respondent.carry_over(yes_or_no("A", 3), yes_or_no("B", 3))
+  if each(false, true) { respondent = reloaded(respondent) }
+  expect respondent.report(yes_or_no("B", 3), :choice("yes"), []).reply == :direct(0)
+  expect respondent.set_limit(100) fails :older_reports_need_a_ratio
+
+  respondent.state_older_ratio(3)
+  respondent.set_limit(100)
+  expect respondent.left() == 11.111
+}
+
 test "a memory with no older reports takes a limit, and no ratio for them" {
   var respondent = each(Respondent.new(), json.decode<Respondent>(`{"replies":[]}`))
   _ = say_yes(edit respondent, "A", 3)

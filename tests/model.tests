@@ -130,7 +130,7 @@ fn answer_form(edit respondent: Respondent, entries: [Entry], bytes: [u8]) -> Ou
 
 // The memory as a release without limits would have saved it.
 fn as_older(respondent: Respondent) -> Respondent {
-  json.decode<Respondent>(json.encode(respondent).cut_text(`,"spending"`).0 + "}")
+  json.decode<Respondent>(json.encode(respondent).cut_text(`,"carried"`).0 + "}")
 }
 
 test "a respondent agrees with the model" (older: Entries, steps: List<Step>, seed: u32) {
