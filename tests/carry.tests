@@ -150,3 +150,14 @@ test "an answer keeps the reply that it already has under the corrected question
   expect respondent.report(corrected(), :choice("no"), []).reply == kept.reply
   expect respondent.report(corrected(), :choice("yes"), []).reply == yes.reply
 }
+
+// Work that grew with the square of the answers would run out of steps.
+test "100,000 answers are carried over in one call" {
+  (before, after) = (Question.number("a", 1, 100_000, 3), Question.number("b", 1, 100_000, 3))
+  var respondent = Respondent.new(), rng = random.new(1)
+  firsts = List.filled_by(100_000, at => respondent.report(before, :number(at + 1), rng.bytes(8)))
+  respondent.carry_over(before, after)
+  for at, first in firsts {
+    expect respondent.report(after, :number(at + 1), []).reply == first.reply
+  }
+}

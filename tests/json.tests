@@ -134,6 +134,15 @@ test "an age is still remembered after JavaScript has read and written the memor
   expect after.report(question, :number(40), [255; 8]) == report
 }
 
+test "a carried age is still remembered after JavaScript has read and written the memory" {
+  (typo, corrected) = (Question.number("aeg", 18, 99, 3), Question.number("age", 18, 99, 3))
+  var before = Respondent.new()
+  report = before.report(typo, :number(40), [0; 8])
+  before.carry_over(typo, corrected)
+  var after = json.decode<Respondent>(through_javascript(json.encode(before)))
+  expect after.report(corrected, :number(40), []).reply == report.reply
+}
+
 test "no memory or report is changed by a reader that holds numbers as floats" (
   numbers: List<(Int, Int, Int)>,
   seed: u32,

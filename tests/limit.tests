@@ -138,6 +138,23 @@ test "an older memory takes a limit once a ratio is stated for its reports" {
   expect respondent.left() == 5.555
 }
 
+// The last release without carrying over saved this, after "yes" to A with a limit of 9.
+const memory_with_limit = `{"replies":[`
+  + `[{"fingerprint":"4fe071688f9eea83dee2d1cdc2d2eb200ab240d3d4e5646ae7e53c19e64622f0",`
+  + `"truth":{"choice":0}},{"direct":0}]],`
+  + `"spending":{"reports":1,"counts":[["3.000",1]]},"limit":"9.000"}`
+
+test "carrying over leaves alone all that the release before it reads" {
+  var respondent = json.decode<Respondent>(memory_with_limit)
+  respondent.carry_over(yes_or_no("A", 3), yes_or_no("B", 3))
+  expect respondent.report(yes_or_no("B", 3), :choice("yes"), []).reply == :direct(0)
+  expect respondent.left() == 3
+
+  saved = json.encode(respondent)
+  expect saved.starts_with(memory_with_limit.cut_text(`"spending"`).0)
+  expect saved.ends_with(memory_with_limit.cut_text(`"spending"`).1 else panic("it has one"))
+}
+
 test "an older report that's carried over still counts once" {
   var respondent = json.decode<Respondent>(older_memory)
   respondent.carry_over(yes_or_no("A", 3), yes_or_no("B", 3))

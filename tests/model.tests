@@ -1,15 +1,17 @@
-// Compares a Respondent with a slow, plain model of the rules for limits and forms.
+// Compares a Respondent with a slow, plain model of the rules for limits, forms and carrying over.
 
 import big { Integer }
-import deniable { Answer, Question, Ratio, Report, Respondent }
+import deniable { Answer, CarryError, Question, Ratio, Report, Respondent }
 import json
 import random
-import ./helpers { reloaded, yes_or_no }
+import ./helpers { reloaded }
 
 // With so few questions and answers, steps often repeat one. Answer 2 is never allowed.
 type Which = Int where 0 <= it < 5
+type Wording = Int where 0 <= it < 3
+data Version { which: Which, wording: Wording }
 type Said = Int where 0 <= it < 3
-data Entry { which: Which, said: Said }
+data Entry { version: Version, said: Said }
 type Entries = List<Entry> where it.size <= 4
 
 // Most of the limits are products of the questions' ratios, so that they can be reached exactly.
@@ -24,21 +26,23 @@ type Step =
   | form(Entries, Supply)
   | set_limit(Limit)
   | state_older(Which)
+  | carry_over(from: Version, to: Version)
   | reload
 
-fn question_of(which: Which) -> Question {
-  ratio = ratios[which]
-  match which {
-    1 => Question.multiple_choice("q", ["yes", "no"], ratio)
-    2 => Question.number("q", 0, 1, ratio)
-    3 => Question.single_choice("q", ["yes", "no", "c", "d", "e", "f", "g"], ratio)
-    else => yes_or_no("q", ratio)
+// Each wording has its own name, and its own spelling of the first option.
+fn Version.question(self) -> Question {
+  (name, yes, ratio) = ("q{@wording}", "yes{@wording}", ratios[@which])
+  match @which {
+    1 => Question.multiple_choice(name, [yes, "no"], ratio)
+    2 => Question.number(name, 0, 1, ratio)
+    3 => Question.single_choice(name, [yes, "no", "c", "d", "e", "f", "g"], ratio)
+    else => Question.single_choice(name, [yes, "no"], ratio)
   }
 }
 
 fn Entry.answer(self) -> Answer {
-  word = ["yes", "no", "maybe"][@said]
-  match @which {
+  word = ["yes{@version.wording}", "no", "maybe"][@said]
+  match @version.which {
     1 => :choices([word])
     2 => :number(@said)
     else => :choice(word)
@@ -71,10 +75,10 @@ fn Model.fits(self, more: [Ratio]) -> Bool {
 type Outcome = reports(List<Report>) | twice | not_allowed(Int) | over_limit | too_few(i128)
 
 fn Model.answer(edit self, entries: [Entry], bytes: [u8]) -> Outcome {
-  if Set.of(entries.map(entry => entry.which)).size < entries.size { return :twice }
+  if Set.of(entries.map(entry => entry.version)).size < entries.size { return :twice }
   if entries.find_where(entry => entry.said == 2) is some(at) { return :not_allowed(at) }
 
-  costs = entries.filter(entry => not @reports.has(entry)).map(entry => ratios[entry.which])
+  costs = entries.filter(entry => not @reports.has(entry)).map(entry => ratios[entry.version.which])
   if not @fits(costs) { return :over_limit }
   if not costs.is_empty() and bytes.size < bytes_for(entries) {
     return :too_few(bytes_for(entries))
@@ -85,13 +89,32 @@ fn Model.answer(edit self, entries: [Entry], bytes: [u8]) -> Outcome {
     if @reports.has(entry) { continue }
     var stranger = Respondent.new()
     stretch = bytes[bytes_for(entries[..at])..bytes_for(entries[..at + 1])]
-    @reports[entry] = stranger.report(question_of(entry.which), entry.answer(), stretch)
+    @reports[entry] = stranger.report(entry.version.question(), entry.answer(), stretch)
   }
 
   :reports(entries.map(entry => @reports[entry]))
 }
 
-fn bytes_for(entries: [Entry]) -> Int { entries.sum(entry => bytes_of[entry.which]) }
+// Returns the reason, if it's refused.
+fn Model.carry_over(edit self, from: Version, to: Version) -> CarryError? {
+  kinds = ["single", "multiple", "number", "single", "single"]
+  if kinds[from.which] != kinds[to.which] { return :different_kind }
+  if (from.which == 3) != (to.which == 3) { return :different_option_count }
+
+  for said in 0..2 {
+    report = @reports.get(Entry { version: from, said }) else continue
+    if @reports.has(Entry { version: to, said }) { continue }
+    if ratios[from.which] != ratios[to.which] { return :different_ratio }
+    @reports[Entry { version: to, said }] = Report {
+      fingerprint: to.question().fingerprint,
+      reply: report.reply,
+    }
+  }
+
+  none
+}
+
+fn bytes_for(entries: [Entry]) -> Int { entries.sum(entry => bytes_of[entry.version.which]) }
 
 fn Supply.bytes(self, entries: [Entry], edit rng: random.Rng) -> List<u8> {
   rng.bytes(match self {
@@ -102,7 +125,7 @@ fn Supply.bytes(self, entries: [Entry], edit rng: random.Rng) -> List<u8> {
 }
 
 fn answer_single(edit respondent: Respondent, entry: Entry, bytes: [u8]) -> Outcome {
-  question = question_of(entry.which)
+  question = entry.version.question()
   report = respondent.report(question, entry.answer(), bytes) catch e {
     return match e {
       :not_allowed => :not_allowed(0)
@@ -115,7 +138,7 @@ fn answer_single(edit respondent: Respondent, entry: Entry, bytes: [u8]) -> Outc
 }
 
 fn answer_form(edit respondent: Respondent, entries: [Entry], bytes: [u8]) -> Outcome {
-  form = entries.map(entry => (question_of(entry.which), entry.answer()))
+  form = entries.map(entry => (entry.version.question(), entry.answer()))
   reports = respondent.report_form(form, bytes) catch e {
     return match e {
       :repeated_question => :twice
@@ -128,14 +151,50 @@ fn answer_form(edit respondent: Respondent, entries: [Entry], bytes: [u8]) -> Ou
   :reports(reports)
 }
 
+fn carry_over(edit respondent: Respondent, from: Version, to: Version) -> CarryError? {
+  (before, after) = (from.question(), to.question())
+  respondent.carry_over(before, after) catch reason { return reason }
+  none
+}
+
 // The memory as a release without limits would have saved it.
 fn as_older(respondent: Respondent) -> Respondent {
   json.decode<Respondent>(json.encode(respondent).cut_text(`,"carried"`).0 + "}")
 }
 
-test "a respondent agrees with the model" (older: Entries, steps: List<Step>, seed: u32) {
+// Among all 15 versions, steps would seldom meet. So each run keeps to one wording of every
+// question, or to every wording of one, or to the two questions that differ only in ratio.
+type Focus = one_wording | one_question(Which) | two_ratios
+
+fn Focus.version(self, drawn: Version) -> Version {
+  match self {
+    :one_wording => Version { ..drawn, wording: 0 }
+    :one_question(which) => Version { ..drawn, which }
+    :two_ratios => Version { ..drawn, which: drawn.which % 2 * 4 }
+  }
+}
+
+fn Focus.entry(self, drawn: Entry) -> Entry { Entry { ..drawn, version: @version(drawn.version) } }
+
+fn Focus.step(self, drawn: Step) -> Step {
+  match drawn {
+    :single(entry, supply) => :single(@entry(entry), supply)
+    :form(entries, supply) => :form(entries.map(entry => @entry(entry)), supply)
+    :carry_over(from, to) => :carry_over(@version(from), @version(to))
+    else => drawn
+  }
+}
+
+test "a respondent agrees with the model" (
+  older: Entries,
+  steps: List<Step>,
+  which: Which,
+  seed: u32,
+) {
+  focus = each(Focus.one_wording, :one_question(which), :two_ratios)
   var respondent = Respondent.new(), model = Model {}, rng = random.new(seed)
-  for entry in if each(false, true) { older[..] } else { older[..0] } {
+  for drawn in if each(false, true) { older[..] } else { older[..0] } {
+    entry = focus.entry(drawn)
     bytes = Supply.enough.bytes([entry], edit rng)
     expect answer_single(edit respondent, entry, bytes) == model.answer([entry], bytes)
   }
@@ -147,11 +206,15 @@ test "a respondent agrees with the model" (older: Entries, steps: List<Step>, se
   for step in steps {
     before = json.encode(respondent)
     was = copy model
-    take_step(edit respondent, edit model, step, edit rng)
+    take_step(edit respondent, edit model, focus.step(step), edit rng)
     expect (json.encode(respondent) == before) == (model == was)
     expect respondent.limit() == model.limit
     expect respondent.left()?.units
       == model.limit.map(limit => max(thousandths_left(limit, model.costs), 1000))
+  }
+
+  for entry, report in model.reports {
+    expect answer_single(edit respondent, entry, []) == :reports([report])
   }
 }
 
@@ -162,10 +225,10 @@ fn take_step(edit respondent: Respondent, edit model: Model, step: Step, edit rn
       expect answer_single(edit respondent, entry, bytes) == model.answer([entry], bytes)
     }
     :form(entries, supply) => {
-      questions = entries.map(entry => question_of(entry.which))
+      questions = entries.map(entry => entry.version.question())
       expect Respondent.random_bytes_needed(questions) == bytes_for(entries)
       expect respondent.fits_limit(questions)
-        == model.fits(entries.map(entry => ratios[entry.which]))
+        == model.fits(entries.map(entry => ratios[entry.version.which]))
 
       bytes = supply.bytes(entries, edit rng)
       expect answer_form(edit respondent, entries, bytes) == model.answer(entries, bytes)
@@ -184,6 +247,9 @@ fn take_step(edit respondent: Respondent, edit model: Model, step: Step, edit rn
       respondent.state_older_ratio(ratios[which])
       model.costs += List.filled(model.unknown_costs, ratios[which])
       model.unknown_costs = 0
+    }
+    :carry_over(from, to) => {
+      expect carry_over(edit respondent, from, to) == model.carry_over(from, to)
     }
     :reload => respondent = reloaded(respondent)
   }
