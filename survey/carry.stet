@@ -21,6 +21,31 @@ pub CarryError is Shown {
 //
 // It's only for a correction that keeps the meaning of the question and of each option.
 pub fn Respondent.carry_over(edit self, from: Question, to: Question) fails CarryError {
+  spec is_alike = are_alike(from.kind, to.kind)
+  spec has_work = any truth: Truth { (old self).lacks_copy(from, to, truth) }
+
+  claim succeeds == (is_alike and (from.ratio == to.ratio or not has_work))
+  claim (fails :different_kind) == not are_same_kind(from.kind, to.kind)
+  claim (fails :different_bounds)
+    == (from.kind is :number(_) and to.kind is :number(_) and not is_alike)
+  claim (fails :different_ratio) == (is_alike and from.ratio != to.ratio and has_work)
+  claim if fails or not has_work { identical(self, old self) }
+
+  // No reply is replaced, and the only ones that are added are those that `from` had.
+  claim every asked: Asked {
+    if (old self).recall(asked) is none and succeeds and asked.fingerprint == to.fingerprint {
+      @recall(asked) == (old self).recall(Asked { ..asked, fingerprint: from.fingerprint })
+    } else {
+      @recall(asked) == (old self).recall(asked)
+    }
+  }
+
+  // A reply never goes to a question that would have randomized it another way.
+  claim identical(self, old self) or from.mechanism() == to.mechanism()
+
+  claim @spent() == (old self).spent() and @limit() == (old self).limit()
+  claim @older_reports() == (old self).older_reports()
+
   if mismatch(from.kind, to.kind) is some(reason) { fail reason }
 
   copies = @missing_copies(from, to)
@@ -46,8 +71,27 @@ fn mismatch(from: Kind, to: Kind) -> CarryError? {
 
 // The replies that `from` has and `to` lacks, under the keys that they'd have for `to`.
 fn Respondent.missing_copies(self, from: Question, to: Question) -> Map<Asked, Reply> {
+  claim every asked: Asked {
+    if asked.fingerprint == to.fingerprint and @lacks_copy(from, to, asked.truth) {
+      result.get(asked) == @recall(Asked { ..asked, fingerprint: from.fingerprint })
+    } else {
+      not result.has(asked)
+    }
+  }
+
+  truths = truths_in(@replies, from) + truths_in(@carried, from)
   var copies = Map<Asked, Reply>()
-  for truth in truths_in(@replies, from) + truths_in(@carried, from) {
+  for at, truth in truths {
+    invariant every key: Asked {
+      if key.fingerprint == to.fingerprint
+          and @lacks_copy(from, to, key.truth)
+          and truths[..at].has(key.truth) {
+        copies.get(key) == @recall(Asked { ..key, fingerprint: from.fingerprint })
+      } else {
+        not copies.has(key)
+      }
+    }
+
     asked = Asked { fingerprint: to.fingerprint, truth }
     if @recall(asked) is none
         and @recall(Asked { fingerprint: from.fingerprint, truth }) is some(reply) {
@@ -59,7 +103,29 @@ fn Respondent.missing_copies(self, from: Question, to: Question) -> Map<Asked, R
 }
 
 fn truths_in(replies: Map<Asked, Reply>, question: Question) -> List<Truth> {
+  claim every truth: Truth {
+    if replies.has(Asked { fingerprint: question.fingerprint, truth }) { result.has(truth) }
+  }
+
   replies.filter_map((asked, _) => {
     if asked.fingerprint == question.fingerprint { asked.truth } else { none }
   })
+}
+
+spec fn Respondent.lacks_copy(self, from: Question, to: Question, truth: Truth) -> Bool {
+  @recall(Asked { fingerprint: from.fingerprint, truth }) is not none
+    and @recall(Asked { fingerprint: to.fingerprint, truth }) is none
+}
+
+spec fn are_same_kind(a: Kind, b: Kind) -> Bool {
+  (a is :single_choice(_)) == (b is :single_choice(_)) and (a is :number(_)) == (b is :number(_))
+}
+
+// Whether they differ in no more than the wording of their options.
+internal spec fn are_alike(a: Kind, b: Kind) -> Bool {
+  match a {
+    :single_choice(options) => b is :single_choice(others) and others.size == options.size
+    :multiple_choice(options) => b is :multiple_choice(others) and others.size == options.size
+    :number(_) => a == b
+  }
 }

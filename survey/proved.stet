@@ -4,7 +4,7 @@ import json
 import ./mechanism { Ratio, Reply, count_yeses, ratio_holds, ticket_count }
 import ./question { Answer, Question }
 import ./report { Report }
-import ./respondent { Respondent }
+import ./respondent { Respondent, are_alike }
 import ./spending { Product }
 import ./tally { Tally }
 
@@ -88,27 +88,97 @@ pub proof fn only_the_ticks_matter(question: Question, a: List<Text>, b: List<Te
 }
 
 pub data Ask { question: Question, answer: Answer, random: List<u8> }
+pub data Correction { from: Question, to: Question }
 
-// An answer gets the same report again, with any random bytes, and whatever was asked in between.
+pub type Step =
+  | single(Ask)
+  | form(List<(Question, Answer)>, List<u8>)
+  | carry_over(Correction)
+  | save_and_load
+
+// An answer gets the same report again, with any random bytes, and whatever happened in between.
 pub fn asking_again_teaches_nothing(
   edit respondent: Respondent,
   ask: Ask,
-  between: [Ask],
+  between: [Step],
   new_random: [u8],
 ) -> Bool {
   claim succeeds and result
 
   first = respondent.report(ask.question, ask.answer, ask.random) catch _ { return true }
-  for other in between {
+  for step in between {
     invariant respondent.remembered(ask.question, ask.answer) == first.reply
 
-    _ = respondent.report(other.question, other.answer, other.random) catch _ { continue }
+    match step {
+      :single(other) => {
+        _ = respondent.report(other.question, other.answer, other.random) catch _ { continue }
+      }
+      :form(form, random) => {
+        _ = respondent.report_form(form, random) catch _ { continue }
+      }
+      :carry_over(correction) => {
+        respondent.carry_over(correction.from, correction.to) catch _ { continue }
+      }
+      :save_and_load => {
+        proof a_memory_reads_back(respondent)
+        respondent = json.decode<Respondent>(json.encode(respondent)) catch _ { continue }
+      }
+    }
   }
 
   respondent.report(ask.question, ask.answer, new_random) == first
 }
 
-pub type Step = single(Ask) | form(List<(Question, Answer)>, List<u8>) | save_and_load
+// After a correction, an answer gets the reply that the matching one got before it, with no random
+// bytes and under any limit, unless it had one of its own.
+pub fn a_carried_answer_gets_its_reply(
+  edit respondent: Respondent,
+  correction: Correction,
+  before: Answer,
+  after: Answer,
+) -> Report {
+  spec from = correction.from
+  spec to = correction.to
+
+  claim if are_alike(from.kind, to.kind)
+      and from.ratio == to.ratio
+      and match_by_position(from, before, to, after)
+      and (old respondent).remembered(from, before) is some(reply) {
+    succeeds
+      and result.fingerprint == to.fingerprint
+      and result.reply == ((old respondent).remembered(to, after) else reply)
+  }
+
+  respondent.carry_over(correction.from, correction.to)
+  respondent.report(correction.to, after, [])
+}
+
+spec fn match_by_position(from: Question, before: Answer, to: Question, after: Answer) -> Bool {
+  to.allows(after) and match from.kind {
+    :single_choice(options) | :multiple_choice(options) => every at in 0..options.size {
+      is_chosen(from, before, at) == is_chosen(to, after, at)
+    }
+    :number(_) => before == after
+  }
+}
+
+// Corrections cost nothing, whether or not they're refused. A none stands for a save and a load.
+pub fn corrections_are_free(edit respondent: Respondent, steps: [Correction?]) {
+  claim respondent.spent() == (old respondent).spent()
+  claim respondent.limit() == (old respondent).limit()
+
+  for step in steps {
+    invariant respondent.spent() == (old respondent).spent()
+    invariant respondent.limit() == (old respondent).limit()
+
+    if step is some(correction) {
+      respondent.carry_over(correction.from, correction.to) catch _ { continue }
+    } else {
+      proof a_memory_reads_back(respondent)
+      respondent = json.decode<Respondent>(json.encode(respondent))
+    }
+  }
+}
 
 // Whatever a collector asks, the ratios of the new reports that it gets multiply to no more than
 // the limit. This keeps its own list of them, and doesn't go by what the Respondent has counted.
@@ -132,6 +202,9 @@ pub fn no_survey_passes_the_limit(limit: Ratio, steps: [Step]) -> List<Ratio> {
         _ = respondent.report_form(form, random) catch _ { continue }
         proof lists_multiply(Product.one(), sent, ratios)
         sent += ratios
+      }
+      :carry_over(correction) => {
+        respondent.carry_over(correction.from, correction.to) catch _ { continue }
       }
       :save_and_load => {
         proof a_memory_reads_back(respondent)
