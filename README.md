@@ -105,6 +105,54 @@ fn main() {
 once the limit is reached, while an unchanged one gets its old report. So a changed report, or
 silence, can still reveal that an answer changed.
 
+**Going back to a release from before there were limits drops the limit and the spending.** That
+release reads the memory, but answers with no limit, and saves it without either. So once your
+program is on a later release again, and before it answers anything, it must call
+`state_older_ratio` with the highest ratio that it has ever used (if the memory holds any reports),
+and then `set_limit` again.
+
+## Correcting a question
+Fixing a typo makes a different question, whose ratio everyone would pay again. To avoid that, carry
+their answers over. **This is only for corrections that keep a question's meaning,** and that of
+each option in its place. The package can't check that. If the meaning changed, a repeated report
+would show the collector that the person's answers to two different questions match.
+
+```stet
+import surveys/deniable { Question, Respondent }
+
+fn main() {
+  typo = Question.single_choice("Do you smoek?", ["yes", "no"], 3)
+  corrected = Question.single_choice("Do you smoke?", ["yes", "no"], 3)
+
+  var respondent = Respondent.new()
+  respondent.set_limit(5)
+  first = respondent.report(typo, :choice("yes"), Random.bytes(typo.random_bytes_needed()))
+
+  // Do this before asking the corrected question. It's safe to do at every start.
+  respondent.carry_over(typo, corrected)
+
+  // The limit has no room for a new report, but this one is remembered.
+  random = Random.bytes(corrected.random_bytes_needed())
+  again = respondent.report(corrected, :choice("yes"), random)
+  Console.print("{again.reply == first.reply}")  // true
+}
+```
+
+- **`carry_over(from, to)`** gives each answer that's now remembered for `from` the same reply under
+  `to`. It's a remembered report there, alone or in a form, so it's free and needs no random bytes.
+  Any other answer gets a new report. With nothing left to carry over, it changes nothing.
+- **Options are matched by position,** so you can correct their wording, but don't reorder them.
+- **An answer that already has a reply under `to` keeps it.**
+- **A refusal** changes nothing. It's `:different_kind`, `:different_option_count` or
+  `:different_bounds` if the questions differ in that way. Otherwise it's `:different_ratio` if
+  their ratios differ and there's a reply to carry over, since a reply only suits its own ratio.
+- **The report is for the corrected question,** so only that one's tally accepts it. The two tallies
+  don't merge.
+- **A report from before there were limits** still counts once at the stated ratio.
+- **A release from before `carry_over`** reads the memory, but drops the carried copies, and would
+  make a second report for the same answer. Don't ask the corrected question there, and carry the
+  answers over again when you're back.
+
 ## What your program has to do
 - **Pass fresh, secret random bytes** for each report. Whoever knows them can undo the randomizing.
 - **Keep each person's `Respondent`, on their device only.** It holds their true answers, and the
@@ -123,15 +171,16 @@ silence, can still reveal that an answer changed.
 - For every question, no new report is likelier under one allowed answer than under another by more
   than the declared ratio. The proof counts the exact draws that lead to each report, and assumes
   only that the bytes are uniformly random.
-- An answer that's given again gets the same report, whatever was asked in between. The same choices
-  in another order, or repeated, are the same answer. A `Respondent` reads back from JSON unchanged,
-  and so does a report.
+- An answer that's given again gets the same report, whatever was asked or carried over in between.
+  The same choices in another order, or repeated, are the same answer. A `Respondent` reads back
+  from JSON unchanged, and so does a report.
 
 **Limits and forms**
 - Each new report multiplies the spending by exactly its question's ratio, and never takes it above
   the limit. A remembered report, a refusal and a change of limit leave it as it was.
 - So if a new respondent is given a limit, the ratios of all the new reports that they then make
-  multiply to no more than it, over any series of single reports, forms, saves and loads.
+  multiply to no more than it, over any series of single reports, forms, corrections, saves and
+  loads.
 - A report or a form is refused only for the four reasons above, and gives the first that applies.
   It then changes nothing. Questions are told apart by their fingerprints.
 - A form that's answered has a report for each question, in order. A remembered one is repeated, and
@@ -140,6 +189,16 @@ silence, can still reveal that an answer changed.
 - A limit can be set exactly when every report's cost is known, and a ratio can be stated exactly
   when some aren't. It then counts once for each of those. That an older memory loads with all of
   its reports' costs unknown is only tested.
+
+**Corrections**
+- Carrying answers over never changes the spending or the limit, over any series of corrections,
+  saves and loads. Nor does it change how many older reports a stated ratio counts for.
+- It's refused exactly when described above, and for that reason. If it's refused, or there's
+  nothing left to carry over, the memory is as it was.
+- Each answer that's remembered for the old question, matched by position, then gets the same reply
+  in a report for the corrected one, with no random bytes and under any limit. One that already had
+  a reply there keeps it. No other reply is added or changed.
+- A reply is only carried over to a question with the same scheme, ratio and number of options.
 
 **Questions and answers**
 - A declaration succeeds exactly when it has enough options and no repeats, or a low bound below its
@@ -186,10 +245,13 @@ No call panics, unless memory runs out.
 - That questions and tallies read back from JSON unchanged, and that what the first release saved
   and sent still means the same.
 - That a memory from before there were limits loads with no limit, and repeats its reports.
+- That a memory from before `carry_over` loads with its limit and spending, and that a carried
+  report is accepted by the corrected question's tally.
 - That a saved `Respondent` and a report survive a reader of JSON that rounds long numbers.
 - That a report whose reply doesn't fit the question's scheme or options is refused.
 - That counting stays quick, even with 100,000 options, at ratios of up to 100.
-- That a report without a limit stays quick, however many came before it.
+- That a report without a limit stays quick, however many came before it, and so does carrying
+  many answers over.
 - That a refused answer's message doesn't depend on the answer.
 
 ## What's checked at run time
