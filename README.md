@@ -169,35 +169,33 @@ fn main() {
 ## What's proved
 **Privacy**
 - For every question, no new report is likelier under one allowed answer than under another by more
-  than the declared ratio. The proof counts the exact draws that lead to each report, and assumes
-  only that the bytes are uniformly random.
+  than the declared ratio, as long as the bytes are uniformly random.
 - An answer that's given again gets the same report, whatever was asked or carried over in between.
-  The same choices in another order, or repeated, are the same answer. A `Respondent` reads back
-  from JSON unchanged, and so does a report.
+  The same choices in another order, or repeated, are the same answer.
+- A `Respondent` reads back from JSON unchanged, and so does a report.
 
 **Limits and forms**
 - Each new report multiplies the spending by exactly its question's ratio, and never takes it above
-  the limit. A remembered report, a refusal and a change of limit leave it as it was.
-- So if a new respondent is given a limit, the ratios of all the new reports that they then make
-  multiply to no more than it, over any series of single reports, forms, corrections, saves and
-  loads.
+  the limit. A remembered report, a refusal and a change of limit leave the spending as it was.
+- So if a new respondent is given a limit and keeps it, the ratios of all their new reports multiply
+  to no more than that, over any series of single reports, forms, corrections, saves and loads.
 - A report or a form is refused only for the four reasons above, and gives the first that applies.
-  It then changes nothing. Questions are told apart by their fingerprints.
+  A refusal changes nothing.
 - A form that's answered has a report for each question, in order. A remembered one is repeated, and
   a new one is made from that question's own stretch of the bytes, as it would be alone.
 - `left`, `fits_limit` and `Respondent.random_bytes_needed` return just what's described above.
-- A limit can be set exactly when every report's cost is known, and a ratio can be stated exactly
-  when some aren't. It then counts once for each of those. That an older memory loads with all of
-  its reports' costs unknown is only tested.
+- `set_limit` succeeds exactly when every report's cost is known. Otherwise, and only then,
+  `state_older_ratio` succeeds, and counts each report of unknown cost once. That a memory from
+  before there were limits loads with all of its costs unknown is only tested.
 
 **Corrections**
 - Carrying answers over never changes the spending or the limit, over any series of corrections,
-  saves and loads. Nor does it change how many older reports a stated ratio counts for.
+  saves and loads. A carried copy isn't counted by `state_older_ratio` either.
 - It's refused exactly when described above, and for that reason. If it's refused, or there's
   nothing left to carry over, the memory is as it was.
-- Each answer that's remembered for the old question, matched by position, then gets the same reply
-  in a report for the corrected one, with no random bytes and under any limit. One that already had
-  a reply there keeps it. No other reply is added or changed.
+- Once it succeeds, each answer that was remembered for the old question gets the same reply under
+  the corrected one, with no random bytes and under any limit. Options are matched by position. An
+  answer that already had a reply there keeps it, and no other reply is added or changed.
 - A reply is only carried over to a question with the same scheme, ratio and number of options.
 
 **Questions and answers**
@@ -205,35 +203,42 @@ fn main() {
   high one. The question then has just the settings that were declared. Its fingerprint depends on
   those alone, whether it was declared or read from JSON.
 - An answer is allowed exactly when it's of the question's kind and keeps to its options or bounds.
-  What's randomized is that very option, all of those ticks and no others, or that number's place in
-  its range, rounded down to a multiple of 2^-62.
-- A single choice gets the scheme whose variance, added up over the options, is smaller. That's by
-  the textbook formula. The chances in use are the textbook's, to within 2^-62 for each option.
+- What's randomized is the answer that was given. For a number, that's how far it is from the low
+  bound to the high one, as a fraction that's rounded down by less than 2^-62.
+- A single choice gets the scheme with less noise, which is the textbook variance added up over the
+  options. The chances in use are the textbook's, to within 2^-62 for each option.
 
 **Tallies**
 - A person's first report is accepted by a tally of the same question, unless it already holds
   2^63 - 1 reports.
 - Adding a report or merging a tally adds exactly its counts. The order of a merge doesn't matter,
   and nor does whether a report is added before or after it.
-- A tally of a different question is refused, and so is a report with a different fingerprint.
-  Whatever is refused changes nothing. The text that's hashed for a fingerprint differs whenever any
-  setting does. That the hashes then differ rests on SHA-256.
+- A report or a tally of a different question is refused. Whatever is refused changes nothing.
 
 **Estimates**
-- When a new report speaks of an option, it says yes with exactly the chance that the estimates
-  expect of someone who chose it, or of someone who didn't. For a number, the chance rises in a
+- A new report says yes to an option with exactly the chance that the estimates assume, both for
+  someone who chose it and for someone who didn't. For a number, the chance of "high" rises in a
   straight line between the bounds, to within 2^-61. A spot check draws each option equally often,
   to within 2^-62, whatever the answer.
-- An `unbiased` share is one at which those chances give the rate of yeses that was seen, to within
-  1e-9. Its `value` is that, brought within 0 to 1.
-- Each option's estimate is made from its own counts, at the confidence that was asked for. A total
-  is the share times the number of reports, and a sum is the mean times that number. A mean is that
-  share of the way from the low bound to the high one, apart from rounding, and its `value` is never
-  outside them. Bounds beyond 2^53 are first rounded to the nearest F64.
-- These are the steps of the argument that estimates are unbiased. The last step, of averaging over
-  a whole survey's coins, is only tested. So are a range's `low` and `high`.
+- Each option's `unbiased` share is worked back from its own counts: if that share had chosen it,
+  the rate of yeses to expect would be the one that was seen, to within 1e-9. Its `value` is that
+  share, brought within 0 to 1.
+- A mean is worked back in the same way from the rate of "high", and scaled to the bounds. Its
+  `value` is never outside them. Bounds beyond 2^53 are first rounded to the nearest F64.
+- A total is the share times the number of reports, and a sum is the mean times that number.
 
-No call panics, unless memory runs out.
+No call into this package panics, unless memory runs out.
+
+**Where the proofs stop**
+- **Privacy is proved for one report at a time.** For a limit, what's proved is the arithmetic. That
+  several reports together tell no more than the product of their ratios is a textbook result, which
+  isn't proved here. Nothing hides whether an answer changed, or that someone sent nothing.
+- **Error ranges are only tested,** including that they meet the confidence that you ask for. So is
+  the last step of the argument that estimates are unbiased, which averages over a whole survey.
+- **Saves and loads are those of this release.** An earlier one can drop the limit, the spending and
+  the carried copies, as described above.
+- **Reports and memories tell questions apart by their fingerprints.** The text that's hashed for
+  one is proved to differ whenever any setting does. That the hashes then differ rests on SHA-256.
 
 ## What's only tested
 - That a range holds the truth as often as it says, isn't much wider than it needs to be, holds its
