@@ -1,6 +1,10 @@
 # Notes
 
 ## Open questions about the spec
+- **Should a changed answer be hidden below the limit too?** Asking `fits_limit` first keeps silence
+  from depending on the answer that's being given. But only a changed answer is paid for. Under a
+  limit of 9, someone who's asked A twice and then B, all at 3, is silent for B just if A changed.
+  Charging for repeats would hide that, but they're meant to be free, so README.md only warns of it.
 - **May a correction change the ratio?** The ticket doesn't list that as a reason to refuse. But a
   reply that was made at a higher ratio would break rule 1, and one made at any other would bias the
   estimates (rule 6). So it's refused whenever there's a reply to carry over. With none, it

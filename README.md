@@ -105,6 +105,15 @@ fn main() {
 once the limit is reached, while an unchanged one gets its old report. So a changed report, or
 silence, can still reveal that an answer changed.
 
+**A collector who knows one answer can arrange this, and learn another for certain, within the
+limit.** It can use up the limit on questions whose answers it knows, and ask them again later. The
+person is then silent for just those that have changed. A correction can do the same (see below).
+
+**Asking `fits_limit` first prevents that telling silence, at the cost of sending nothing at the
+limit,** not even a remembered report. Ask before every report or form, and if it doesn't fit, send
+nothing, whatever the answer. Below the limit, a change can still show: its report may differ, and
+it's paid for, so a later question stops fitting sooner.
+
 **Going back to a release from before there were limits drops the limit and the spending.** That
 release reads the memory, but answers with no limit, and saves it without either. So once your
 program is on a later release again, and before it answers anything, it must call
@@ -116,6 +125,10 @@ Fixing a typo makes a different question, whose ratio everyone would pay again. 
 their answers over. **This is only for corrections that keep a question's meaning,** and that of
 each option in its place. The package can't check that. If the meaning changed, a repeated report
 would show the collector that the person's answers to two different questions match.
+
+**A correction must never come from the collector,** so write each one into your own program. If
+"Do you agree to take part?" is carried over to "Do you smoke?" at the limit, exactly the smokers
+send a report.
 
 ```stet
 import surveys/deniable { Question, Respondent }
