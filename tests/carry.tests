@@ -93,6 +93,21 @@ test "another kind, number of options or bounds is refused, and changes nothing"
   expect json.encode(respondent) == before
 }
 
+test "a correction that moves an option is refused, and changes nothing" {
+  (from, answer, to) = each(
+    (yes_or_no("q", 3), Answer.choice("yes"), Question.single_choice("q", ["no", "yes"], 3)),
+    (ticks("q"), Answer.choices(["b"]), Question.multiple_choice("q", ["a", "c", "b"], 3)),
+    (ticks("q"), Answer.choices(["b"]), Question.multiple_choice("q", ["b", "x", "c"], 3)),
+  )
+
+  var respondent = with_limit(9)
+  if each(true, false) { _ = respondent.report(from, answer, [0; 16]) }
+
+  before = json.encode(respondent)
+  expect respondent.carry_over(from, to) fails _
+  expect json.encode(respondent) == before
+}
+
 test "a reply isn't carried over to a lower or a higher ratio" {
   other = yes_or_no("Do you smoke?", each(2.999, 3.001))
   var respondent = with_limit(9)
