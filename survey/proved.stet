@@ -162,6 +162,54 @@ spec fn match_by_position(from: Question, before: Answer, to: Question, after: A
   }
 }
 
+// An answer that both questions allow is given its own reply, and never another answer's.
+pub fn an_unchanged_answer_keeps_its_reply(
+  edit respondent: Respondent,
+  correction: Correction,
+  answer: Answer,
+) {
+  spec from = correction.from
+  spec to = correction.to
+
+  claim if succeeds and from.allows(answer) and to.allows(answer) {
+    respondent.remembered(to, answer)
+      == ((old respondent).remembered(to, answer) else (old respondent).remembered(from, answer))
+  }
+
+  respondent.carry_over(correction.from, correction.to)
+}
+
+// A reply only goes to the answer that matches by position. If an option's text is on both lists,
+// then both of those answers choose it, or neither does.
+pub fn no_reply_goes_to_another_option(
+  edit respondent: Respondent,
+  correction: Correction,
+  before: Answer,
+  after: Answer,
+  option: Text,
+) {
+  spec from = correction.from
+  spec to = correction.to
+
+  claim if succeeds
+      and match_by_position(from, before, to, after)
+      and chooses(from, before, option) is some(did)
+      and chooses(to, after, option) is some(does) {
+    did == does
+  }
+
+  respondent.carry_over(correction.from, correction.to)
+}
+
+// It's none if the question has no option with that text.
+spec fn chooses(question: Question, answer: Answer, option: Text) -> Bool? {
+  match question.kind {
+    :single_choice(options) | :multiple_choice(options) =>
+      is_chosen(question, answer, try options.find(option))
+    :number(_) => none
+  }
+}
+
 // Corrections cost nothing, whether or not they're refused. A none stands for a save and a load.
 pub fn corrections_are_free(edit respondent: Respondent, steps: [Correction?]) {
   claim respondent.spent() == (old respondent).spent()
