@@ -28,6 +28,8 @@
 9. Carrying my answers over never changes my spending or my limit, however often my memory is saved
    and loaded.
 10. If carrying my answers over is refused, my memory is as it was.
+11. Carrying over never gives my reply for one option to another, when the first one's exact text is
+    still on the list.
 
 ## Other rules
 - A question's settings are its name, its kind, its ratio, and its bounds or its options in order.
@@ -44,8 +46,9 @@
 - Carrying over gives each answer that's remembered for the old question at that time, even one that
   was itself carried over, the same reply under the corrected one. Options are matched by position.
   It's then a remembered report of the corrected question, and the old question keeps its own.
-- Questions that differ in kind, in their number of options or in their bounds are refused, each for
-  a reason of its own, even with nothing to carry over. Those reasons come before a different ratio.
+- Questions that differ in kind, in their number of options or bounds, or in an option's position
+  are refused, each for a reason of its own, even with nothing to carry over. Those reasons come in
+  that order, and before a different ratio.
 - Spending starts at 1, and each new report multiplies it by its question's ratio, exactly, with or
   without a limit. A remembered report and a refusal cost nothing, and time gives nothing back.
 - A limit is a `Ratio`, so it's above 1. It can be changed at any time, even to below the spending,

@@ -154,11 +154,16 @@ fn main() {
 - **`carry_over(from, to)`** gives each answer that's now remembered for `from` the same reply under
   `to`. It's a remembered report there, alone or in a form, so it's free and needs no random bytes.
   Any other answer gets a new report. With nothing left to carry over, it changes nothing.
-- **Options are matched by position,** so you can correct their wording, but don't reorder them.
+- **Options are matched by position,** so you can correct their wording, but not their order. It's
+  refused if an option's exact text is in both questions at different positions. **An option that's
+  both reworded and moved can't be noticed,** in one correction or over several. From "yes", "no" to
+  "No", "Yes", each reply goes to the opposite answer. A reply that an earlier release carried over
+  to a moved option stays there.
 - **An answer that already has a reply under `to` keeps it.**
 - **A refusal** changes nothing. It's `:different_kind`, `:different_option_count` or
-  `:different_bounds` if the questions differ in that way. Otherwise it's `:different_ratio` if
-  their ratios differ and there's a reply to carry over, since a reply only suits its own ratio.
+  `:different_bounds` if the questions differ in that way, and then `:moved_option`. Otherwise it's
+  `:different_ratio` if their ratios differ and there's a reply to carry over, since a reply only
+  suits its own ratio.
 - **The report is for the corrected question,** so only that one's tally accepts it. The two tallies
   don't merge.
 - **A report from before there were limits** still counts once at the stated ratio.
@@ -209,6 +214,8 @@ fn main() {
 - Once it succeeds, each answer that was remembered for the old question gets the same reply under
   the corrected one, with no random bytes and under any limit. Options are matched by position. An
   answer that already had a reply there keeps it, and no other reply is added or changed.
+- If an option's exact text is in both questions, its reply never goes to another option. An answer
+  that both allow is given its own reply, or none.
 - A reply is only carried over to a question with the same scheme, ratio and number of options.
 
 **Questions and answers**

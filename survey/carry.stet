@@ -2,7 +2,13 @@
 
 part of respondent
 
-pub type CarryError = different_kind | different_option_count | different_bounds | different_ratio
+pub type CarryError =
+  | different_kind
+  | different_option_count
+  | different_bounds
+  // An option's exact text is in both questions, at different positions.
+  | moved_option
+  | different_ratio
 
 pub CarryError is Shown {
   fn text(self) -> Text {
@@ -10,6 +16,7 @@ pub CarryError is Shown {
       :different_kind => "the two questions are of different kinds"
       :different_option_count => "the two questions have different numbers of options"
       :different_bounds => "the two questions have different bounds"
+      :moved_option => "an option is at different positions in the two questions"
       :different_ratio => "a reply can't be carried over to a question with another ratio"
     }
   }
@@ -22,13 +29,16 @@ pub CarryError is Shown {
 // It's only for a correction that keeps the meaning of the question and of each option.
 pub fn Respondent.carry_over(edit self, from: Question, to: Question) fails CarryError {
   spec is_alike = are_alike(from.kind, to.kind)
+  spec is_moved = moves_an_option(from.kind, to.kind)
   spec has_work = any truth: Truth { (old self).lacks_copy(from, to, truth) }
 
-  claim succeeds == (is_alike and (from.ratio == to.ratio or not has_work))
+  claim succeeds == (is_alike and not is_moved and (from.ratio == to.ratio or not has_work))
   claim (fails :different_kind) == not are_same_kind(from.kind, to.kind)
   claim (fails :different_bounds)
     == (from.kind is :number(_) and to.kind is :number(_) and not is_alike)
-  claim (fails :different_ratio) == (is_alike and from.ratio != to.ratio and has_work)
+  claim (fails :moved_option) == (is_alike and is_moved)
+  claim (fails :different_ratio)
+    == (is_alike and not is_moved and from.ratio != to.ratio and has_work)
   claim if fails or not has_work { identical(self, old self) }
 
   // No reply is replaced, and the only ones that are added are those that `from` had.
@@ -46,7 +56,7 @@ pub fn Respondent.carry_over(edit self, from: Question, to: Question) fails Carr
   claim @spent() == (old self).spent() and @limit() == (old self).limit()
   claim @older_reports() == (old self).older_reports()
 
-  if mismatch(from.kind, to.kind) is some(reason) { fail reason }
+  if mismatch(from, to) is some(reason) { fail reason }
 
   copies = @missing_copies(from, to)
   if copies.is_empty() { return }
@@ -58,15 +68,28 @@ pub fn Respondent.carry_over(edit self, from: Question, to: Question) fails Carr
   for asked, reply in copies { @carried[asked] = reply }
 }
 
-// Why an answer to one kind of question can't stand for an answer to the other, if it can't.
-fn mismatch(from: Kind, to: Kind) -> CarryError? {
-  match (from, to) {
+// Why an answer to one question can't stand for an answer to the other, if it can't.
+fn mismatch(from: Question, to: Question) -> CarryError? {
+  match (from.kind, to.kind) {
     (:single_choice(a), :single_choice(b)) | (:multiple_choice(a), :multiple_choice(b)) => {
-      if a.size == b.size { none } else { :different_option_count }
+      if a.size != b.size { return :different_option_count }
+      if has_moved_option(a, b) { :moved_option } else { none }
     }
     (:number(a), :number(b)) => if a == b { none } else { :different_bounds }
     else => :different_kind
   }
+}
+
+fn has_moved_option(from: [Text], to: [Text]) -> Bool {
+  proved require from.size == to.size, to.all_distinct(option => option)
+  claim result == share_at_other_positions(from, to)
+
+  listed = Set.of(to)
+  for at, option in from {
+    if option != to[at] and listed.has(option) { return true }
+  }
+
+  false
 }
 
 // The replies that `from` has and `to` lacks, under the keys that they'd have for `to`.
@@ -121,11 +144,23 @@ spec fn are_same_kind(a: Kind, b: Kind) -> Bool {
   (a is :single_choice(_)) == (b is :single_choice(_)) and (a is :number(_)) == (b is :number(_))
 }
 
-// Whether they differ in no more than the wording of their options.
+// Whether they differ in no more than the wording or the order of their options.
 internal spec fn are_alike(a: Kind, b: Kind) -> Bool {
   match a {
     :single_choice(options) => b is :single_choice(others) and others.size == options.size
     :multiple_choice(options) => b is :multiple_choice(others) and others.size == options.size
     :number(_) => a == b
+  }
+}
+
+internal spec fn moves_an_option(a: Kind, b: Kind) -> Bool {
+  (a is :single_choice(options) | :multiple_choice(options))
+    and (b is :single_choice(others) | :multiple_choice(others))
+    and share_at_other_positions(options, others)
+}
+
+spec fn share_at_other_positions(a: [Text], b: [Text]) -> Bool {
+  any here in 0..a.size {
+    any there in 0..b.size { here != there and a[here] == b[there] }
   }
 }

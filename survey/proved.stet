@@ -4,7 +4,7 @@ import json
 import ./mechanism { Ratio, Reply, count_yeses, ratio_holds, ticket_count }
 import ./question { Answer, Question }
 import ./report { Report }
-import ./respondent { Respondent, are_alike }
+import ./respondent { Respondent, are_alike, moves_an_option }
 import ./spending { Product }
 import ./tally { Tally }
 
@@ -141,6 +141,7 @@ pub fn a_carried_answer_gets_its_reply(
   spec to = correction.to
 
   claim if are_alike(from.kind, to.kind)
+      and not moves_an_option(from.kind, to.kind)
       and from.ratio == to.ratio
       and match_by_position(from, before, to, after)
       and (old respondent).remembered(from, before) is some(reply) {
@@ -171,12 +172,20 @@ pub fn an_unchanged_answer_keeps_its_reply(
   spec from = correction.from
   spec to = correction.to
 
-  claim if succeeds and from.allows(answer) and to.allows(answer) {
+  claim if succeeds and from.truth_of(answer) is not none and to.truth_of(answer) is not none {
     respondent.remembered(to, answer)
       == ((old respondent).remembered(to, answer) else (old respondent).remembered(from, answer))
   }
 
   respondent.carry_over(correction.from, correction.to)
+  proof an_unmoved_answer_is_the_same(from, to, answer)
+}
+
+proof fn an_unmoved_answer_is_the_same(from: Question, to: Question, answer: Answer) {
+  require are_alike(from.kind, to.kind), not moves_an_option(from.kind, to.kind)
+  claim if from.allows(answer) and to.allows(answer) {
+    from.truth_of(answer) == to.truth_of(answer)
+  }
 }
 
 // A reply only goes to the answer that matches by position. If an option's text is on both lists,

@@ -1,6 +1,6 @@
 // Carrying answers over to a corrected question, seen as a user of the package sees it.
 
-import deniable { Answer, Question, Report, Respondent, Tally }
+import deniable { Answer, Question, Ratio, Report, Respondent, Tally }
 import json
 import random
 import ./helpers { reloaded, with_limit, yes_or_no }
@@ -104,8 +104,56 @@ test "a correction that moves an option is refused, and changes nothing" {
   if each(true, false) { _ = respondent.report(from, answer, [0; 16]) }
 
   before = json.encode(respondent)
-  expect respondent.carry_over(from, to) fails _
+  expect respondent.carry_over(from, to) fails :moved_option
   expect json.encode(respondent) == before
+}
+
+test "options that are reworded as well as moved are still matched by position" {
+  after = Question.single_choice("q", ["No", "Yes"], 3)
+  var respondent = with_limit(3)
+  first = respondent.report(yes_or_no("q", 3), :choice("yes"), names_truth)
+  respondent.carry_over(yes_or_no("q", 3), after)
+  expect respondent.report(after, :choice("No"), []).reply == first.reply
+  expect respondent.report(after, :choice("Yes"), names_truth) fails :over_limit
+}
+
+fn choice_of(is_multiple: Bool, options: [Text], ratio: Ratio = 3) -> Question {
+  texts = options.map(option => option[..])
+  if is_multiple { return Question.multiple_choice("q", texts, ratio) }
+  Question.single_choice("q", texts, ratio)
+}
+
+// Work that grew with the square of the options would run out of steps.
+test "a move is found among 100,000 options, and rewording them is no move" {
+  is_multiple = each(false, true)
+  options = List.filled_by(100_000, at => "{at}")
+  from = choice_of(is_multiple, options)
+  var respondent = Respondent.new()
+
+  swapped = choice_of(is_multiple, options[..99_998] + ["99999", "99998"])
+  expect respondent.carry_over(from, swapped) fails :moved_option
+  expect respondent.carry_over(from, choice_of(is_multiple, options[..99_999] + ["last"])) succeeds
+  expect respondent.carry_over(
+    from,
+    choice_of(is_multiple, options.map(text => "{text}.")),
+  ) succeeds
+}
+
+// The last release that allowed a move saved this, after "yes" to a choice of "yes", "no" was
+// carried over to one of "no", "yes". Don't write it again to mend a test.
+const memory_with_move = `{"replies":[`
+  + `[{"fingerprint":"8da6a5772286eca7245c5fd88d89f2e818d640602029d18ab68df1900d4dcce3",`
+  + `"truth":{"choice":0}},{"direct":0}]],"carried":[`
+  + `[{"fingerprint":"a4916bb9be86e05cd1bd53a147e0014ef6a99e76ffb5c8291dcb1b1fb0831327",`
+  + `"truth":{"choice":0}},{"direct":0}]],`
+  + `"spending":{"reports":1,"counts":[["3.000",1]]},"limit":"5.000"}`
+
+test "a reply that was already carried over to a moved option stays there" {
+  moved = Question.single_choice("q", ["no", "yes"], 3)
+  var respondent = json.decode<Respondent>(memory_with_move)
+  expect respondent.carry_over(yes_or_no("q", 3), moved) fails :moved_option
+  expect respondent.report(moved, :choice("no"), []).reply == :direct(0)
+  expect json.encode(respondent) == memory_with_move
 }
 
 test "a reply isn't carried over to a lower or a higher ratio" {
