@@ -167,6 +167,21 @@ test "a reply isn't carried over to a lower or a higher ratio" {
   expect json.encode(respondent) == before
 }
 
+test "another ratio is refused whatever has been answered, and changes nothing" {
+  ratio: Ratio = each(2, 2.999, 3.001)
+  (from, answer, to) = each(
+    (typo(), Answer.choice("yes"), yes_or_no("Do you smoke?", ratio)),
+    (Question.number("aeg", 18, 99, 3), Answer.number(40), Question.number("age", 18, 99, ratio)),
+  )
+
+  var respondent = with_limit(27)
+  for question in [from, to][..each(0..=2)] { _ = respondent.report(question, answer, [0; 8]) }
+
+  before = json.encode(respondent)
+  expect respondent.carry_over(from, to) fails :different_ratio
+  expect json.encode(respondent) == before
+}
+
 test "with nothing left to carry over, it succeeds and changes nothing" {
   var newcomer = Respondent.new()
   newcomer.carry_over(typo(), corrected())
