@@ -4,7 +4,7 @@ import json
 import ./mechanism { Ratio, Reply, count_yeses, ratio_holds, ticket_count }
 import ./question { Answer, Question }
 import ./report { Report }
-import ./respondent { Respondent, are_alike, moves_an_option }
+import ./respondent { CarryError, Respondent, are_alike, moves_an_option }
 import ./spending { Product }
 import ./tally { Tally }
 
@@ -217,6 +217,23 @@ spec fn chooses(question: Question, answer: Answer, option: Text) -> Bool? {
       is_chosen(question, answer, try options.find(option))
     :number(_) => none
   }
+}
+
+// Whether a correction is refused, and why, is the same for any two people. So one that passes a
+// program's tests passes on every device, and a refusal tells nothing of what was answered.
+pub fn a_refusal_ignores_the_memory(
+  edit first: Respondent,
+  edit second: Respondent,
+  correction: Correction,
+) -> Bool {
+  claim result
+
+  refusal_of(edit first, correction) == refusal_of(edit second, correction)
+}
+
+fn refusal_of(edit respondent: Respondent, correction: Correction) -> CarryError? {
+  respondent.carry_over(correction.from, correction.to) catch reason { return reason }
+  none
 }
 
 // Corrections cost nothing, whether or not they're refused. A none stands for a save and a load.
