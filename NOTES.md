@@ -5,13 +5,6 @@
   from depending on the answer that's being given. But only a changed answer is paid for. Under a
   limit of 9, someone who's asked A twice and then B, all at 3, is silent for B just if A changed.
   Charging for repeats would hide that, but they're meant to be free, so README.md only warns of it.
-- **May a correction change the ratio?** The ticket doesn't list that as a reason to refuse. But a
-  reply that was made at a higher ratio would break rule 1, and one made at any other would bias the
-  estimates (rule 6). So it's refused whenever there's a reply to carry over. With none, it
-  succeeds, as the ticket says. Refusing then too would show a programmer the mistake sooner.
-- **Which reply wins if an answer was already given to both questions?** The ticket gives each
-  answer the old question's reply, but that would change a report that's been sent (rule 2). So the
-  corrected question keeps the reply that it has, and the other answers are carried over.
 
 ## Rules that must always hold
 1. Whatever my device sends, it's at most the declared ratio likelier under my true answer than
@@ -30,6 +23,8 @@
 10. If carrying my answers over is refused, my memory is as it was.
 11. Carrying over never gives my reply for one option to another, when the first one's exact text is
     still on the list.
+12. Whether a correction is refused, and why, depends only on the two questions, and never on what
+    I've answered.
 
 ## Other rules
 - A question's settings are its name, its kind, its ratio, and its bounds or its options in order.
@@ -46,9 +41,9 @@
 - Carrying over gives each answer that's remembered for the old question at that time, even one that
   was itself carried over, the same reply under the corrected one. Options are matched by position.
   It's then a remembered report of the corrected question, and the old question keeps its own.
-- Questions that differ in kind, in their number of options or bounds, or in an option's position
-  are refused, each for a reason of its own, even with nothing to carry over. Those reasons come in
-  that order, and before a different ratio.
+- An answer that already has a reply under the corrected question keeps it.
+- A correction is refused for the first that applies of: another kind, another number of options or
+  other bounds, an option whose exact text is at another position, another ratio.
 - Spending starts at 1, and each new report multiplies it by its question's ratio, exactly, with or
   without a limit. A remembered report and a refusal cost nothing, and time gives nothing back.
 - A limit is a `Ratio`, so it's above 1. It can be changed at any time, even to below the spending,

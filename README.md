@@ -160,10 +160,10 @@ fn main() {
   "No", "Yes", each reply goes to the opposite answer. A reply that an earlier release carried over
   to a moved option stays there.
 - **An answer that already has a reply under `to` keeps it.**
-- **A refusal** changes nothing. It's `:different_kind`, `:different_option_count` or
-  `:different_bounds` if the questions differ in that way, and then `:moved_option`. Otherwise it's
-  `:different_ratio` if their ratios differ and there's a reply to carry over, since a reply only
-  suits its own ratio.
+- **The ratio can't change,** since a reply only suits its own.
+- **A refusal** changes nothing, and gives the first reason that applies, of `:different_kind`,
+  `:different_option_count` or `:different_bounds`, `:moved_option` and `:different_ratio`. It
+  depends only on the two questions, so a new `Respondent` in your tests gets what every device will.
 - **The report is for the corrected question,** so only that one's tally accepts it. The two tallies
   don't merge.
 - **A report from before there were limits** still counts once at the stated ratio.
@@ -209,8 +209,8 @@ fn main() {
 **Corrections**
 - Carrying answers over never changes the spending or the limit, over any series of corrections,
   saves and loads. A carried copy isn't counted by `state_older_ratio` either.
-- It's refused exactly when described above, and for that reason. If it's refused, or there's
-  nothing left to carry over, the memory is as it was.
+- It's refused exactly when described above, and for that reason, whatever the person has answered.
+  If it's refused, or there's nothing left to carry over, the memory is as it was.
 - Once it succeeds, each answer that was remembered for the old question gets the same reply under
   the corrected one, with no random bytes and under any limit. Options are matched by position. An
   answer that already had a reply there keeps it, and no other reply is added or changed.

@@ -26,19 +26,19 @@ pub CarryError is Shown {
 // are matched by position. An answer that already has a reply under `to` keeps it, so it's safe to
 // call this at every start.
 //
-// It's only for a correction that keeps the meaning of the question and of each option.
+// It's only for a correction that keeps the meaning of the question and of each option. Whether
+// it's refused, and why, depends only on the two questions.
 pub fn Respondent.carry_over(edit self, from: Question, to: Question) fails CarryError {
   spec is_alike = are_alike(from.kind, to.kind)
   spec is_moved = moves_an_option(from.kind, to.kind)
   spec has_work = any truth: Truth { (old self).lacks_copy(from, to, truth) }
 
-  claim succeeds == (is_alike and not is_moved and (from.ratio == to.ratio or not has_work))
+  claim succeeds == (is_alike and not is_moved and from.ratio == to.ratio)
   claim (fails :different_kind) == not are_same_kind(from.kind, to.kind)
   claim (fails :different_bounds)
     == (from.kind is :number(_) and to.kind is :number(_) and not is_alike)
   claim (fails :moved_option) == (is_alike and is_moved)
-  claim (fails :different_ratio)
-    == (is_alike and not is_moved and from.ratio != to.ratio and has_work)
+  claim (fails :different_ratio) == (is_alike and not is_moved and from.ratio != to.ratio)
   claim if fails or not has_work { identical(self, old self) }
 
   // No reply is replaced, and the only ones that are added are those that `from` had.
@@ -58,14 +58,11 @@ pub fn Respondent.carry_over(edit self, from: Question, to: Question) fails Carr
 
   if mismatch(from, to) is some(reason) { fail reason }
 
-  copies = @missing_copies(from, to)
-  if copies.is_empty() { return }
-
   // A reply that was made at another ratio could tell more than `to` declares, and would bias its
   // tally.
   if from.ratio != to.ratio { fail :different_ratio }
 
-  for asked, reply in copies { @carried[asked] = reply }
+  for asked, reply in @missing_copies(from, to) { @carried[asked] = reply }
 }
 
 // Why an answer to one question can't stand for an answer to the other, if it can't.

@@ -159,7 +159,6 @@ test "a reply that was already carried over to a moved option stays there" {
 test "a reply isn't carried over to a lower or a higher ratio" {
   other = yes_or_no("Do you smoke?", each(2.999, 3.001))
   var respondent = with_limit(9)
-  respondent.carry_over(typo(), other)
   _ = respondent.report(typo(), :choice("yes"), [0; 8])
 
   before = json.encode(respondent)
@@ -180,6 +179,22 @@ test "another ratio is refused whatever has been answered, and changes nothing" 
   before = json.encode(respondent)
   expect respondent.carry_over(from, to) fails :different_ratio
   expect json.encode(respondent) == before
+}
+
+test "the reason is the first of kind, number of options or bounds, a moved option and ratio" {
+  from = yes_or_no("q", 3)
+  var respondent = Respondent.new()
+  if each(true, false) { _ = respondent.report(from, :choice("yes"), [0; 8]) }
+
+  multiple = Question.multiple_choice("q", ["no", "yes"], 2)
+  longer = Question.single_choice("q", ["no", "yes", "unsure"], 2)
+  moved = Question.single_choice("q", ["no", "yes"], 2)
+  expect respondent.carry_over(from, multiple) fails :different_kind
+  expect respondent.carry_over(from, longer) fails :different_option_count
+  expect respondent.carry_over(from, moved) fails :moved_option
+
+  (age, wider) = (Question.number("age", 18, 99, 3), Question.number("age", 18, 100, 2))
+  expect respondent.carry_over(age, wider) fails :different_bounds
 }
 
 test "with nothing left to carry over, it succeeds and changes nothing" {

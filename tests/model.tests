@@ -8,7 +8,7 @@ import ./helpers { reloaded }
 
 // With so few questions and answers, steps often repeat one. Answer 2 is never allowed.
 type Which = Int where 0 <= it < 5
-type Wording = Int where 0 <= it < 3
+type Wording = Int where 0 <= it < 4
 data Version { which: Which, wording: Wording }
 type Said = Int where 0 <= it < 3
 data Entry { version: Version, said: Said }
@@ -29,14 +29,17 @@ type Step =
   | carry_over(from: Version, to: Version)
   | reload
 
-// Each wording has its own name, and its own spelling of the first option.
+fn Version.is_swapped(self) -> Bool { @wording == 3 }
+
+// Each wording has its own name, and its own spelling of "yes". The last one lists "no" before it.
 fn Version.question(self) -> Question {
   (name, yes, ratio) = ("q{@wording}", "yes{@wording}", ratios[@which])
+  (a, b): (Str, Str) = if @is_swapped() { ("no", yes) } else { (yes, "no") }
   match @which {
-    1 => Question.multiple_choice(name, [yes, "no"], ratio)
+    1 => Question.multiple_choice(name, [a, b], ratio)
     2 => Question.number(name, 0, 1, ratio)
-    3 => Question.single_choice(name, [yes, "no", "c", "d", "e", "f", "g"], ratio)
-    else => Question.single_choice(name, [yes, "no"], ratio)
+    3 => Question.single_choice(name, [a, b, "c", "d", "e", "f", "g"], ratio)
+    else => Question.single_choice(name, [a, b], ratio)
   }
 }
 
@@ -100,11 +103,12 @@ fn Model.carry_over(edit self, from: Version, to: Version) -> CarryError? {
   kinds = ["single", "multiple", "number", "single", "single"]
   if kinds[from.which] != kinds[to.which] { return :different_kind }
   if (from.which == 3) != (to.which == 3) { return :different_option_count }
+  if from.is_swapped() != to.is_swapped() and from.which != 2 { return :moved_option }
+  if ratios[from.which] != ratios[to.which] { return :different_ratio }
 
   for said in 0..2 {
     report = @reports.get(Entry { version: from, said }) else continue
     if @reports.has(Entry { version: to, said }) { continue }
-    if ratios[from.which] != ratios[to.which] { return :different_ratio }
     @reports[Entry { version: to, said }] = Report {
       fingerprint: to.question().fingerprint,
       reply: report.reply,
@@ -162,7 +166,7 @@ fn as_older(respondent: Respondent) -> Respondent {
   json.decode<Respondent>(json.encode(respondent).cut_text(`,"carried"`).0 + "}")
 }
 
-// Among all 15 versions, steps would seldom meet. So each run keeps to one wording of every
+// Among all 20 versions, steps would seldom meet. So each run keeps to one wording of every
 // question, or to every wording of one, or to the two questions that differ only in ratio.
 type Focus = one_wording | one_question(Which) | two_ratios
 
