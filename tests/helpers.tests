@@ -11,6 +11,7 @@ pub fn with_limit(limit: Ratio) -> Respondent {
   respondent
 }
 
-pub fn reloaded(respondent: Respondent) -> Respondent {
-  json.decode<Respondent>(json.encode(respondent))
-}
+// Loads a memory in the way that README.md gives.
+pub fn load(saved: [u8]) -> Respondent { json.decode<Respondent>(saved) }
+
+pub fn reloaded(respondent: Respondent) -> Respondent { load(json.encode(respondent)) }

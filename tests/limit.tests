@@ -2,7 +2,7 @@
 
 import deniable { Answer, Question, Ratio, Report, Respondent }
 import json
-import ./helpers { reloaded, with_limit, yes_or_no }
+import ./helpers { load, reloaded, with_limit, yes_or_no }
 
 fn say_yes(edit respondent: Respondent, name: Str, ratio: Ratio) -> Report {
   respondent.report(yes_or_no(name, ratio), :choice("yes"), [0; 8])
@@ -108,6 +108,16 @@ test "a saved limit or spending that's damaged can't be read" {
   )
 
   expect json.try_decode<Respondent>(saved.replace(good, bad)) is none
+}
+
+test "a memory with a damaged name is refused, and isn't loaded without that part" {
+  var respondent = with_limit(9)
+  _ = say_yes(edit respondent, "A", 3)
+  saved = json.encode(respondent)
+  expect load(saved).left() == 3
+
+  (good, bad) = each((`"limit"`, `"mimit"`), (`"carried"`, `"barried"`))
+  expect load(saved.replace(good, bad)) fails json.Error { .. }
 }
 
 // The last release without limits saved this, after "yes" to A and an age of 40. Don't write it
