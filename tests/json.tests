@@ -3,6 +3,7 @@
 import deniable { Answer, Question, Report, Respondent, Tally }
 import json { Json }
 import random
+import ./helpers { load, with_limit }
 
 fn one_of_each_scheme() -> List<(Question, Answer)> {
   [
@@ -190,4 +191,44 @@ test "a memory reads the same by itself and inside an app's own state" {
 
   inside = `{"respondent":` + alone + "}"
   expect json.encode(first) == inside and json.encode(json.decode<AppState>(inside)) == inside
+}
+
+// It has a limit, a reply of each scheme and a carried one, so it holds every name that's written.
+fn full_memory() -> Text {
+  var respondent = with_limit(1000)
+  for (question, answer) in one_of_each_scheme() {
+    _ = respondent.report(question, answer, [0; 56])
+  }
+
+  respondent.carry_over(Question.number("age", 18, 99, 3), Question.number("Age", 18, 99, 3))
+  json.encode(respondent)
+}
+
+test "a memory is refused if any bit of any name has changed" {
+  saved = each(copy full_memory().bytes, copy first_respondent)
+  expect load(saved) succeeds
+
+  for colon, byte in saved {
+    if byte != ':' { continue }
+    quote = saved[..colon - 1].find_last('"') else panic("a name is in quotes")
+    for at in quote + 1..colon - 1 {
+      for bit in 0..8 {
+        var damaged = copy saved
+        damaged[at] ^= u8(1 << bit)
+        expect load(damaged) fails json.Error { .. }
+      }
+    }
+  }
+}
+
+test "a memory is refused if any object in it has one more name" {
+  saved = each(copy full_memory().bytes, copy first_respondent)
+  member = each(`"extra":1`, `"extra":null`, `"extra":[]`)
+  for at, byte in saved {
+    if byte == '{' {
+      expect load(concat([saved[..at + 1], member, ",", saved[at + 1..]])) fails json.Error { .. }
+    } else if byte == '}' {
+      expect load(concat([saved[..at], ",", member, saved[at..]])) fails json.Error { .. }
+    }
+  }
 }
