@@ -16,7 +16,7 @@ fn main() {
   // under one true answer than under another.
   question = Question.single_choice("Do you dodge fares?", ["never", "sometimes", "often"], 3)
 
-  // On a person's device. Save the Respondent before sending, and load it the next time.
+  // On a person's device. Save the Respondent before sending, and load it next time (see below).
   var respondent = Respondent.new()
   respondent.set_limit(27)  // This covers all their reports, such as three at a ratio of 3.
   random = Random.bytes(question.random_bytes_needed())
@@ -54,7 +54,59 @@ surveys 20,000 made-up people, and gets each share to within about two percentag
   their `unbiased` field, which isn't kept within the possible range. The range covers the noise of
   randomizing, for the people who reported.
 - **`tally.merge(other)`** combines tallies from several servers or days.
-- Questions, reports, tallies and respondents all go through `json.encode` and `json.decode`.
+- Questions, reports and tallies go through `json.encode` and `json.decode`.
+
+## Saving and loading a memory
+A `Respondent` is one person's memory of what they've reported. Save it with `json.encode`, and load
+it with `json.decode_saved`, also when it's inside a record of your own.
+
+```stet
+import io
+import json
+import surveys/deniable { Question, Respondent }
+
+// Only a missing file means a new person. Any other failure has to stop the survey.
+fn load(file: Path) -> Respondent {
+  saved = io.read(file) catch e {
+    if e.reason is not :missing { fail e }
+    var newcomer = Respondent.new()
+    newcomer.set_limit(9)
+    return newcomer
+  }
+
+  json.decode_saved<Respondent>(saved)
+}
+
+fn main() {
+  question = Question.single_choice("Do you smoke?", ["yes", "no"], 3)
+  var respondent = load("memory.json")
+  if not respondent.fits_limit([question]) { return }
+
+  report = respondent.report(question, :choice("no"), Random.bytes(question.random_bytes_needed()))
+  io.save_private("memory.json", json.encode(respondent))  // Save it before the report is sent.
+  Console.print(json.encode(report))
+}
+```
+
+- **A name that this release doesn't know is refused,** at any depth. Don't use `json.decode`, which
+  skips one: a memory whose `"limit"` had become `"mimit"` would load with no limit.
+- **Other damage may not be noticed,** such as a changed digit or a part that's gone. That can change
+  or drop the limit, or lose a remembered report.
+- **Every memory that an earlier release saved still loads.**
+
+**Going back to a release from before `carry_over` stops a device from answering.** Loaded this way,
+every memory that this release saved is refused there, even if it has no limit and nothing was
+carried over. Keep the file, which loads as it was once you're back. Any release that has
+`carry_over` reads it in full.
+
+If the program that you go back to uses `json.decode`, it does read the memory, and loses part of it:
+- **A release from before `carry_over` drops the carried copies,** and would make a second report for
+  the same answer. Don't ask a corrected question there, and carry the answers over again when
+  you're back.
+- **A release from before there were limits also drops the limit and the spending,** and answers
+  with no limit. When you're back, and before answering anything, call `state_older_ratio` with the
+  highest ratio that you've ever used (if the memory holds any reports), and then `set_limit` again.
+- **The first release** still can't read a memory that holds a number.
 
 ## A limit on all of a person's reports
 The ratio covers one report. At a ratio of 3, a collector who rewords a question 15 times guesses
@@ -114,12 +166,6 @@ limit,** not even a remembered report. Ask before every report or form, and if i
 nothing, whatever the answer. Below the limit, a change can still show: its report may differ, and
 it's paid for, so a later question stops fitting sooner.
 
-**Going back to a release from before there were limits drops the limit and the spending.** That
-release reads the memory, but answers with no limit, and saves it without either. So once your
-program is on a later release again, and before it answers anything, it must call
-`state_older_ratio` with the highest ratio that it has ever used (if the memory holds any reports),
-and then `set_limit` again.
-
 ## Correcting a question
 Fixing a typo makes a different question, whose ratio everyone would pay again. To avoid that, carry
 their answers over. **This is only for corrections that keep a question's meaning,** and that of
@@ -167,9 +213,6 @@ fn main() {
 - **The report is for the corrected question,** so only that one's tally accepts it. The two tallies
   don't merge.
 - **A report from before there were limits** still counts once at the stated ratio.
-- **A release from before `carry_over`** reads the memory, but drops the carried copies, and would
-  make a second report for the same answer. Don't ask the corrected question there, and carry the
-  answers over again when you're back.
 
 ## What your program has to do
 - **Pass fresh, secret random bytes** for each report. Whoever knows them can undo the randomizing.
@@ -255,8 +298,8 @@ No call into this package panics, unless memory runs out.
   isn't proved here. Nothing hides whether an answer changed, or that someone sent nothing.
 - **Error ranges are only tested,** including that they meet the confidence that you ask for. So is
   the last step of the argument that estimates are unbiased, which averages over a whole survey.
-- **Saves and loads are those of this release.** An earlier one can drop the limit, the spending and
-  the carried copies, as described above.
+- **Saves and loads are those of this release, with no damage in between.** An earlier one can refuse
+  a memory or drop part of it, as described above.
 - **Reports and memories tell questions apart by their fingerprints.** The text that's hashed for
   one is proved to differ whenever any setting does. That the hashes then differ rests on SHA-256.
 
@@ -272,6 +315,8 @@ No call into this package panics, unless memory runs out.
 - That a memory from before there were limits loads with no limit, and repeats its reports.
 - That a memory from before `carry_over` loads with its limit and spending, and that a carried
   report is accepted by the corrected question's tally.
+- That a memory with an unknown name is refused, and that a reply that an earlier release carried
+  over to a moved option stays there. What earlier releases do with today's memory was tried by hand.
 - That a saved `Respondent` and a report survive a reader of JSON that rounds long numbers.
 - That a report whose reply doesn't fit the question's scheme or options is refused.
 - That counting stays quick, even with 100,000 options, at ratios of up to 100.

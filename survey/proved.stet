@@ -121,7 +121,7 @@ pub fn asking_again_teaches_nothing(
       }
       :save_and_load => {
         proof a_memory_reads_back(respondent)
-        respondent = json.decode<Respondent>(json.encode(respondent)) catch _ { continue }
+        respondent = json.decode_saved<Respondent>(json.encode(respondent)) catch _ { continue }
       }
     }
   }
@@ -249,7 +249,7 @@ pub fn corrections_are_free(edit respondent: Respondent, steps: [Correction?]) {
       respondent.carry_over(correction.from, correction.to) catch _ { continue }
     } else {
       proof a_memory_reads_back(respondent)
-      respondent = json.decode<Respondent>(json.encode(respondent))
+      respondent = json.decode_saved<Respondent>(json.encode(respondent))
     }
   }
 }
@@ -282,7 +282,7 @@ pub fn no_survey_passes_the_limit(limit: Ratio, steps: [Step]) -> List<Ratio> {
       }
       :save_and_load => {
         proof a_memory_reads_back(respondent)
-        respondent = json.decode<Respondent>(json.encode(respondent))
+        respondent = json.decode_saved<Respondent>(json.encode(respondent))
       }
     }
   }
@@ -370,6 +370,10 @@ pub fn merging_an_empty_tally_changes_nothing(tally: Tally) -> Bool {
 pub proof fn a_memory_reads_back(respondent: Respondent) {
   claim if json.encode(respondent) returns saved {
     if json.try_decode<Respondent>(saved) returns loaded { json.is_copy(loaded, respondent) }
+  }
+
+  claim if json.encode(respondent) returns saved {
+    if json.decode_saved<Respondent>(saved) returns loaded { json.is_copy(loaded, respondent) }
   }
 }
 

@@ -3,7 +3,7 @@
 import deniable { Answer, Question, Ratio, Report, Respondent, Tally }
 import json
 import random
-import ./helpers { reloaded, with_limit, yes_or_no }
+import ./helpers { load, reloaded, with_limit, yes_or_no }
 
 fn typo() -> Question { yes_or_no("Do you smoek?", 3) }
 fn corrected() -> Question { yes_or_no("Do you smoke?", 3) }
@@ -150,7 +150,7 @@ const memory_with_move = `{"replies":[`
 
 test "a reply that was already carried over to a moved option stays there" {
   moved = Question.single_choice("q", ["no", "yes"], 3)
-  var respondent = json.decode<Respondent>(memory_with_move)
+  var respondent = load(memory_with_move)
   expect respondent.carry_over(yes_or_no("q", 3), moved) fails :moved_option
   expect respondent.report(moved, :choice("no"), []).reply == :direct(0)
   expect json.encode(respondent) == memory_with_move

@@ -12,6 +12,6 @@ pub fn with_limit(limit: Ratio) -> Respondent {
 }
 
 // Loads a memory in the way that README.md gives.
-pub fn load(saved: [u8]) -> Respondent { json.decode<Respondent>(saved) }
+pub fn load(saved: [u8]) -> Respondent { json.decode_saved<Respondent>(saved) }
 
 pub fn reloaded(respondent: Respondent) -> Respondent { load(json.encode(respondent)) }

@@ -32,7 +32,7 @@ test "a device that restarts from its saved memory repeats its report" (seed: u3
   for (question, answer) in one_of_each_scheme() {
     var before = Respondent.new()
     report = before.report(question, answer, rng.bytes(question.random_bytes_needed()))
-    var after = json.decode<Respondent>(json.encode(before))
+    var after = load(json.encode(before))
     expect after.report(question, answer, rng.bytes(question.random_bytes_needed())) == report
   }
 }
@@ -44,7 +44,7 @@ const first_reports: [u8] = embed "first_release/reports.json"
 const first_tallies: [u8] = embed "first_release/tallies.json"
 
 test "what the first release saved and sent still means the same" {
-  var respondent = json.decode<Respondent>(first_respondent)
+  var respondent = load(first_respondent)
   reports = json.decode<List<Report>>(first_reports)
   tallies = json.decode<List<Tally>>(first_tallies)
   for at, (question, answer) in one_of_each_scheme() {
@@ -57,7 +57,7 @@ test "what the first release saved and sent still means the same" {
 }
 
 test "each of the first release's reports counts once at the ratio that's stated" {
-  var respondent = json.decode<Respondent>(first_respondent)
+  var respondent = load(first_respondent)
   expect respondent.set_limit(96) fails :older_reports_need_a_ratio
   respondent.state_older_ratio(2)
   respondent.set_limit(96)
@@ -131,7 +131,7 @@ test "an age is still remembered after JavaScript has read and written the memor
   question = Question.number("age", 18, 99, 3)
   var before = Respondent.new()
   report = before.report(question, :number(40), [0; 8])
-  var after = json.decode<Respondent>(through_javascript(json.encode(before)))
+  var after = load(through_javascript(json.encode(before)))
   expect after.report(question, :number(40), [255; 8]) == report
 }
 
@@ -140,7 +140,7 @@ test "a carried age is still remembered after JavaScript has read and written th
   var before = Respondent.new()
   report = before.report(typo, :number(40), [0; 8])
   before.carry_over(typo, corrected)
-  var after = json.decode<Respondent>(through_javascript(json.encode(before)))
+  var after = load(through_javascript(json.encode(before)))
   expect after.report(corrected, :number(40), []).reply == report.reply
 }
 
@@ -162,7 +162,7 @@ test "no memory or report is changed by a reader that holds numbers as floats" (
   }
 
   // With no random bytes, an answer that was forgotten fails.
-  var after = json.decode<Respondent>(through_javascript(json.encode(before)))
+  var after = load(through_javascript(json.encode(before)))
   for at, (question, answer) in asks {
     expect after.report(question, answer, []) == reports[at]
     expect json.decode<Report>(through_javascript(json.encode(reports[at]))) == reports[at]
@@ -175,7 +175,7 @@ test "the longest limit and spending survive a reader that holds numbers as floa
   before.set_limit(9_223_372_036_854_775.807)
   _ = before.report(question, :number(1), [0; 8])
 
-  var after = json.decode<Respondent>(through_javascript(json.encode(before)))
+  var after = load(through_javascript(json.encode(before)))
   expect after.limit() == 9_223_372_036_854_775.807 and after.left() == 7
   after.set_limit(9_223_372_036_854_775.806)
   expect after.left() == 6.999
@@ -191,6 +191,8 @@ test "a memory reads the same by itself and inside an app's own state" {
 
   inside = `{"respondent":` + alone + "}"
   expect json.encode(first) == inside and json.encode(json.decode<AppState>(inside)) == inside
+  expect json.encode(json.decode_saved<AppState>(inside)) == inside
+  expect json.decode_saved<AppState>(inside.replace("carried", "barried")) fails json.Error { .. }
 }
 
 // It has a limit, a reply of each scheme and a carried one, so it holds every name that's written.

@@ -129,7 +129,7 @@ const older_memory = `{"replies":[`
   + `"truth":{"level":"1252556696362994245"}},{"rounding":false}]]}`
 
 test "an older memory takes a limit once a ratio is stated for its reports" {
-  var respondent = json.decode<Respondent>(older_memory)
+  var respondent = load(older_memory)
   expect respondent.limit() is none and respondent.left() is none
   expect respondent.report(yes_or_no("A", 3), :choice("yes"), []).reply == :direct(0)
   expect respondent.report(Question.number("age", 18, 99, 3), :number(40), []).reply
@@ -155,7 +155,7 @@ const memory_with_limit = `{"replies":[`
   + `"spending":{"reports":1,"counts":[["3.000",1]]},"limit":"9.000"}`
 
 test "carrying over leaves alone all that the release before it reads" {
-  var respondent = json.decode<Respondent>(memory_with_limit)
+  var respondent = load(memory_with_limit)
   respondent.carry_over(yes_or_no("A", 3), yes_or_no("B", 3))
   expect respondent.report(yes_or_no("B", 3), :choice("yes"), []).reply == :direct(0)
   expect respondent.left() == 3
@@ -166,7 +166,7 @@ test "carrying over leaves alone all that the release before it reads" {
 }
 
 test "an older report that's carried over still counts once" {
-  var respondent = json.decode<Respondent>(older_memory)
+  var respondent = load(older_memory)
   respondent.carry_over(yes_or_no("A", 3), yes_or_no("B", 3))
   if each(false, true) { respondent = reloaded(respondent) }
   expect respondent.report(yes_or_no("B", 3), :choice("yes"), []).reply == :direct(0)
@@ -178,7 +178,7 @@ test "an older report that's carried over still counts once" {
 }
 
 test "a memory with no older reports takes a limit, and no ratio for them" {
-  var respondent = each(Respondent.new(), json.decode<Respondent>(`{"replies":[]}`))
+  var respondent = each(Respondent.new(), load(`{"replies":[]}`))
   _ = say_yes(edit respondent, "A", 3)
   expect respondent.state_older_ratio(2) fails :every_cost_is_known
   respondent.set_limit(9)

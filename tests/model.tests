@@ -4,7 +4,7 @@ import big { Integer }
 import deniable { Answer, CarryError, Question, Ratio, Report, Respondent }
 import json
 import random
-import ./helpers { reloaded }
+import ./helpers { load, reloaded }
 
 // With so few questions and answers, steps often repeat one. Answer 2 is never allowed.
 type Which = Int where 0 <= it < 5
@@ -163,7 +163,7 @@ fn carry_over(edit respondent: Respondent, from: Version, to: Version) -> CarryE
 
 // The memory as a release without limits would have saved it.
 fn as_older(respondent: Respondent) -> Respondent {
-  json.decode<Respondent>(json.encode(respondent).cut_text(`,"carried"`).0 + "}")
+  load(json.encode(respondent).cut_text(`,"carried"`).0 + "}")
 }
 
 // Among all 20 versions, steps would seldom meet. So each run keeps to one wording of every
