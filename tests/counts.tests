@@ -1,0 +1,77 @@
+// Compares saved tallies with counts that are worked out from a plain list of their replies.
+
+import deniable { Question, Ratio, Reply, Report, Tally }
+import json
+import random
+
+fn single_choice(options: Size, ratio: Ratio) -> Question {
+  labels = List.filled_by(options, option => "{option}")
+  Question.single_choice("q", labels.map(label => label[..]), ratio)
+}
+
+// The text that every release has saved for these yeses and noes.
+fn saved_text(question: Question, reports: Int, counts: [(Int, Int)]) -> Text {
+  listed = counts.map(((yes, no)) => "\{\"yes\":{yes},\"no\":{no}}").join(",")
+  "\{\"question\":{json.encode(question)},\"reports\":{reports},\"counts\":[{listed}]}"
+}
+
+fn count_of(replies: [Reply], option: Int) -> (Int, Int) {
+  said = replies.filter_map(reply => match reply {
+    :direct(named) => some(named == option)
+    :unary(flags) => some(flags[option])
+    :spot_check(drawn, is_yes) => if drawn == option { some(is_yes) } else { none }
+    :rounding(is_high) => some(is_high)
+  })
+
+  (said.count(is_yes => is_yes), said.count(is_yes => not is_yes))
+}
+
+fn any_reply(question: Question, options: Size, edit rng: random.Rng) -> Reply {
+  match question.scheme() {
+    :direct => :direct(rng.below(options))
+    :unary => :unary(List.filled_by(options, _ => rng.below(2) == 0))
+    :spot_check => :spot_check(option: rng.below(options), is_yes: rng.below(2) == 0)
+    :rounding => :rounding(is_high: rng.below(2) == 0)
+  }
+}
+
+type Site = Int where 0 <= it < 3
+type Step = add(Site) | merge(into: Site, from: Site) | reload(Site)
+
+// A merge can double the replies.
+type Steps = List<Step> where it.size <= 16
+
+test "a tally holds just the counts of its reports, through merges, saves and loads" (
+  steps: Steps,
+  seed: u32,
+) {
+  (question, options) = each(
+    (single_choice(3, 3), 3),
+    (single_choice(6, 1.1), 6),
+    (Question.multiple_choice("q", ["a", "b", "c"], 3), 3),
+    (Question.number("q", 0, 9, 3), 1),
+  )
+
+  var rng = random.new(seed)
+  var tallies = List.filled(3, Tally.new(question)), replies = List.filled(3, List<Reply>())
+  for step in steps {
+    match step {
+      :add(site) => {
+        reply = any_reply(question, options, edit rng)
+        tallies[site].add(Report { fingerprint: question.fingerprint, reply })
+        replies[site].push(reply)
+      }
+      :merge(into, from) => {
+        tallies[into].merge(copy tallies[from])
+        replies[into] += copy replies[from]
+      }
+      :reload(site) => tallies[site] = json.decode<Tally>(json.encode(tallies[site]))
+    }
+
+    for site, tally in tallies {
+      counts = List.filled_by(options, option => count_of(replies[site], option))
+      saved = saved_text(question, replies[site].size, counts)
+      expect json.encode(tally) == saved and json.decode<Tally>(saved) == tally
+    }
+  }
+}
