@@ -75,3 +75,30 @@ test "a tally holds just the counts of its reports, through merges, saves and lo
     }
   }
 }
+
+fn tally_of_sent(question: Question, named: [Size], times: Int) -> Tally {
+  var tally = Tally.new(question)
+  for option in named {
+    sent = json.encode(Report { fingerprint: question.fingerprint, reply: :direct(option) })
+    for _ in 0..times { tally.add(json.decode<Report>(sent)) }
+  }
+
+  tally
+}
+
+// Visiting every option for each report would run out of steps.
+test "3 million reports of a single choice with 41,000 options are counted quickly" {
+  question = single_choice(41_000, 22_026)
+  named: [Size; 3] = [0, 1, 40_999]
+  whole = tally_of_sent(question, named, 1_000_000)
+  counts = List.filled_by(41_000, option => {
+    if named.has(option) { (1_000_000, 2_000_000) } else { (0, 3_000_000) }
+  })
+
+  expect json.encode(whole) == saved_text(question, 3_000_000, counts)
+
+  saved_half = json.encode(tally_of_sent(question, named, 500_000))
+  var merged = json.decode<Tally>(saved_half)
+  merged.merge(json.decode<Tally>(saved_half))
+  expect merged == whole
+}
