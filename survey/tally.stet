@@ -1,8 +1,10 @@
 // The side that collects reports. A tally holds only whole numbers, so merging loses nothing.
 
+import cost
 import json { Json }
 import ./binomial { Confidence, z_score }
 import ./estimate { Count, Estimate, OptionEstimate, true_share }
+import ./mechanism { Reply }
 import ./question { Question }
 import ./report { Report }
 
@@ -73,6 +75,9 @@ pub fn Tally.add(edit self, report: Report) fails TallyError {
     }
   }
 
+  // The work follows the report's own size, whatever the number of options and the ratio.
+  claim cost.steps() <= report.fingerprint.size + options_named(report.reply)
+
   if report.fingerprint != @question.fingerprint { fail :different_settings }
   if not @question.mechanism().could_give(report.reply) { fail :malformed_report }
 
@@ -91,6 +96,10 @@ pub fn Tally.add(edit self, report: Report) fails TallyError {
 
     if report.reply.says(option) == true { count.yes += 1 } else { count.no += 1 }
   }
+}
+
+spec fn options_named(reply: Reply) -> Int {
+  if reply is :unary(flags) { flags.size } else { 1 }
 }
 
 spec fn is_counted(before: Count, said: Bool?, after: Count) -> Bool {

@@ -139,7 +139,7 @@ test "a multiple choice with 50,000 options counts 400,000 reports quickly" {
 // Work that grew with the options, and not with the replies, would run out of steps.
 test "counting takes time in proportion to what the reports say" {
   options = each(2, 200, 100_000)
-  ratio: Ratio = each(1.001, 3, 100)
+  ratio: Ratio = each(1.001, 3, 100, 22_026, 50_000, 9_223_372_036_854_775.807)
   (question, answer) = each(
     (single_choice(options, ratio), Answer.choice("1")),
     (multiple_choice(options, ratio), Answer.choices(["1"])),
