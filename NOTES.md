@@ -10,7 +10,8 @@
 1. Whatever my device sends, it's at most the declared ratio likelier under my true answer than
    under any other.
 2. Asking me again teaches nothing: an answer that I've given before gets the same report.
-3. Merging tallies gives exactly the tally of all their reports, however they were split up.
+3. A tally holds exactly the counts of its reports, however they were added, merged, saved and
+   loaded. So merging tallies gives the tally of all their reports, however they were split up.
 4. A report or a tally that was made under other settings is refused, and changes nothing.
 5. My single choice goes through whichever of the two schemes has less noise for that many options.
 6. An estimate's `unbiased` figure is right on average, and its error range holds the truth at least
@@ -67,6 +68,7 @@
 - Every release reads what earlier ones saved. A memory is loaded by `json.decode_saved`, so one with
   an unknown name is refused. README.md says what that means for going back to an earlier release.
 - A report whose reply doesn't fit its question's scheme or options is refused.
+- Adding a report takes time that follows the report's own size, at any ratio.
 - Only a single choice has two schemes. A multiple choice is always a spot check, even where another
   scheme has less noise, since a change would make devices report again.
 - Asking a choice for its mean, or a number for its shares, fails.

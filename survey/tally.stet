@@ -13,15 +13,31 @@ pub type Tally {
   pub readonly question: Question,
   // How many reports it holds.
   pub readonly reports: Int,
-  // One for each option.
-  counts: List<Count>,
+  // For each option, how many reports said yes to it. Noes aren't kept, since a report that names
+  // one option says no to all the others, and adding it would have to visit them.
+  yeses: List<Int>,
+  // For each option, how many spot checks drew it. It's empty for any other scheme, where every
+  // report speaks of every option.
+  draws: List<Int>,
 }
+  claim @reports >= 0 and @yeses.size == @question.mechanism().options
+  claim @draws.size == if @question.scheme() is :spot_check { @yeses.size } else { 0 }
+  claim every yes in @yeses { 0 <= yes <= @reports }
+  claim every option, drawn in @draws { @yeses[option] <= drawn <= @reports }
+  claim if @question.scheme() is :direct { @yeses.sum() == @reports }
+  claim if @question.scheme() is :spot_check { @draws.sum() == @reports }
+
+pub Tally is Equal
+pub Tally is Json { is_saved = true }
+
+// A tally as it's saved, with each option's noes written out. Its claims catch a damaged one when
+// it's read.
+type SavedTally { question: Question, reports: Int, counts: List<Count> }
   claim @reports >= 0 and @counts.size == @question.mechanism().options
   claim every count in @counts {
     count.yes >= 0 and count.no >= 0 and count.yes + count.no <= @reports
   }
 
-  // These also catch a damaged tally when it's read.
   claim if @question.scheme() is :direct { @counts.sum(count => count.yes) == @reports }
   claim if @question.scheme() is :spot_check {
     @counts.sum(count => count.yes + count.no) == @reports
@@ -29,8 +45,48 @@ pub type Tally {
     every count in @counts { count.yes + count.no == @reports }
   }
 
-pub Tally is Equal
-pub Tally is Json { is_saved = true }
+pub SavedTally is Json
+
+pub Tally is StandIn {
+  fn stand_in(self) -> SavedTally {
+    claim @is_saved_as(result)
+
+    counts = List.filled_by(@yeses.size, option => @count(option))
+    SavedTally { question: @question, reports: @reports, counts }
+  }
+
+  fn from_stand_in(take saved: SavedTally) -> Tally? {
+    claim result is some(tally) and tally.is_saved_as(old saved)
+
+    yeses = saved.counts.map(count => count.yes)
+    draws = if saved.question.scheme() is :spot_check {
+      saved.counts.map(count => count.yes + count.no)
+    } else {
+      List<Int>()
+    }
+
+    Tally { question: saved.question, reports: saved.reports, yeses, draws }
+  }
+}
+
+// A saved form fits only one tally, so turning a tally into it and back gives an equal one.
+internal proof fn saved_counts_are_enough(a: Tally, b: Tally, saved: SavedTally) {
+  claim if a.is_saved_as(saved) and b.is_saved_as(saved) { a == b }
+}
+
+spec fn Tally.is_saved_as(self, saved: SavedTally) -> Bool {
+  saved.question == @question
+    and saved.reports == @reports
+    and saved.counts.size == @yeses.size
+    and every option, count in saved.counts { count == @count(option) }
+}
+
+fn Tally.count(self, option: Size) -> Count {
+  proved require option < @yeses.size
+
+  heard = if @question.scheme() is :spot_check { @draws[option] } else { @reports }
+  Count { yes: @yeses[option], no: heard - @yeses[option] }
+}
 
 pub type TallyError = different_settings | malformed_report | too_many_reports
 
@@ -54,8 +110,9 @@ pub WrongKind is Shown {
 pub fn Tally.new(take question: Question) -> Tally {
   claim result.question == old question and result.reports == 0
 
-  counts = List.filled(question.mechanism().options, Count { yes: 0, no: 0 })
-  Tally { question, reports: 0, counts }
+  yeses = List.filled(question.mechanism().options, 0)
+  draws = List.filled(if question.scheme() is :spot_check { yeses.size } else { 0 }, 0)
+  Tally { question, reports: 0, yeses, draws }
 }
 
 // Counts one report. One that's refused changes nothing.
@@ -70,8 +127,8 @@ pub fn Tally.add(edit self, report: Report) fails TallyError {
   claim if fails { identical(self, old self) }
   claim if succeeds { @question == old @question and @reports == old @reports + 1 }
   claim if succeeds {
-    every option, count in @counts {
-      is_counted(old @counts[option], report.reply.says(option), count)
+    every option in 0..@yeses.size {
+      is_counted((old self).count(option), report.reply.says(option), @count(option))
     }
   }
 
@@ -83,18 +140,14 @@ pub fn Tally.add(edit self, report: Report) fails TallyError {
 
   @reports = @reports.checked_add(1) else fail :too_many_reports
 
-  // A spot check speaks of one option, however long the list is.
-  if report.reply is :spot_check(drawn, is_yes) {
-    if is_yes { @counts[drawn].yes += 1 } else { @counts[drawn].no += 1 }
-    return
-  }
-
-  for option, edit count in @counts {
-    invariant if report.reply is :direct(named) {
-      @counts.sum(each => each.yes) == old @reports + Int(named < option)
+  match report.reply {
+    :direct(named) => @yeses[named] += 1
+    :unary(flags) => for option, is_yes in flags { @yeses[option] += Int(is_yes) }
+    :spot_check(drawn, is_yes) => {
+      @draws[drawn] += 1
+      @yeses[drawn] += Int(is_yes)
     }
-
-    if report.reply.says(option) == true { count.yes += 1 } else { count.no += 1 }
+    :rounding(is_high) => @yeses[0] += Int(is_high)
   }
 }
 
@@ -117,19 +170,17 @@ pub fn Tally.merge(edit self, other: Tally) fails TallyError {
   }
 
   claim if succeeds {
-    every option, count in @counts {
-      count.yes == old @counts[option].yes + other.counts[option].yes
-        and count.no == old @counts[option].no + other.counts[option].no
+    every option in 0..@yeses.size {
+      @count(option).yes == (old self).count(option).yes + other.count(option).yes
+        and @count(option).no == (old self).count(option).no + other.count(option).no
     }
   }
 
   if other.question != @question { fail :different_settings }
 
   @reports = @reports.checked_add(other.reports) else fail :too_many_reports
-  for option, edit count in @counts {
-    count.yes += other.counts[option].yes
-    count.no += other.counts[option].no
-  }
+  for option, edit yes in @yeses { yes += other.yeses[option] }
+  for option, edit drawn in @draws { drawn += other.draws[option] }
 }
 
 // Estimates the share of people, from 0 to 1, who chose each option. The confidence is for each
@@ -165,7 +216,8 @@ spec fn Tally.lists_each_option(
 }
 
 spec fn Tally.share_of(self, option: Int, confidence: Confidence) -> Estimate? {
-  true_share(try @counts.get(option), @question.mechanism().yes_tickets(), z_score(confidence))
+  if not (0 <= option < @yeses.size) { return none }
+  true_share(@count(option), @question.mechanism().yes_tickets(), z_score(confidence))
 }
 
 fn Tally.option_estimates(self, confidence: Confidence, scale: F64) -> List<OptionEstimate> {
@@ -178,7 +230,7 @@ fn Tally.option_estimates(self, confidence: Confidence, scale: F64) -> List<Opti
   z = z_score(confidence)
   List.filled_by(options.size, at => OptionEstimate {
     option: options[at],
-    estimate: true_share(@counts[at], yes_tickets, z).map(share => share.times(scale)),
+    estimate: true_share(@count(at), yes_tickets, z).map(share => share.times(scale)),
   })
 }
 
@@ -199,7 +251,7 @@ pub fn Tally.mean(self, confidence: Confidence = 0.95) -> Estimate? fails WrongK
   }
 
   :number(bounds) = @question.kind else fail WrongKind {}
-  share = try true_share(@counts[0], @question.mechanism().yes_tickets(), z_score(confidence))
+  share = try true_share(@count(0), @question.mechanism().yes_tickets(), z_score(confidence))
   proof floats_keep_order(bounds.low, bounds.high)
   share.stretched(F64(bounds.low), F64(bounds.high))
 }

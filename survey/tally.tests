@@ -15,16 +15,17 @@ fn tally_of(question: Question, replies: [Reply]) -> Tally {
 test "a tally counts what each report says of each option" {
   direct = tally_of(single_choice(3), [:direct(0), :direct(2), :direct(2)])
   expect direct.reports == 3
-  expect direct.counts.map(count => (count.yes, count.no)) == [(1, 2), (0, 3), (2, 1)]
+  expect direct.stand_in().counts.map(count => (count.yes, count.no)) == [(1, 2), (0, 3), (2, 1)]
 
   unary = tally_of(single_choice(6, 1.1), [:unary([true, false, false, false, true, true])])
-  expect unary.counts.map(count => count.yes) == [1, 0, 0, 0, 1, 1]
+  expect unary.stand_in().counts.map(count => count.yes) == [1, 0, 0, 0, 1, 1]
 
   spot_checks = tally_of(multiple_choice(3), [
     :spot_check(option: 0, is_yes: true),
     :spot_check(option: 2, is_yes: false),
   ])
-  expect spot_checks.counts.map(count => (count.yes, count.no)) == [(1, 0), (0, 0), (0, 1)]
+  expect spot_checks.stand_in().counts.map(count => (count.yes, count.no))
+    == [(1, 0), (0, 0), (0, 1)]
 }
 
 type Site = Int where 0 <= it < 3
@@ -114,11 +115,7 @@ test "no scheme counts another's reply, even one that fits its options" {
 test "a tally refuses what it couldn't count exactly" {
   question = single_choice(2)
   most = Int.max_value()
-  full = Tally {
-    question,
-    reports: most,
-    counts: [Count { yes: most, no: 0 }, Count { yes: 0, no: most }],
-  }
+  full = Tally { question, reports: most, yeses: [most, 0], draws: [] }
 
   var tally = copy full
   expect tally.add(Report {
@@ -133,7 +130,7 @@ test "a tally refuses what it couldn't count exactly" {
 // Each option is only heard of in 8 of these reports, so a real survey would need far more.
 test "a multiple choice with 50,000 options counts 400,000 reports quickly" {
   replies = List.filled_by(400_000, at => Reply.spot_check(option: at % 50_000, is_yes: true))
-  expect tally_of(multiple_choice(50_000), replies).counts.all(count => count.yes == 8)
+  expect tally_of(multiple_choice(50_000), replies).stand_in().counts.all(count => count.yes == 8)
 }
 
 // Work that grew with the options, and not with the replies, would run out of steps.
