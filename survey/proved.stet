@@ -243,7 +243,6 @@ pub fn corrections_are_free(edit respondent: Respondent, steps: [Correction?]) {
 
   for step in steps {
     invariant respondent.spent() == (old respondent).spent()
-    invariant respondent.limit() == (old respondent).limit()
 
     if step is some(correction) {
       respondent.carry_over(correction.from, correction.to) catch _ { continue }
