@@ -65,8 +65,8 @@
 - A report and a saved `Respondent`, with its limit and spending, survive a reader of JSON that
   rounds long numbers, as JavaScript's does. A question whose bounds or ratio have over 15 digits
   may not. It then becomes a different question, whose reports are refused.
-- Every release reads what earlier ones saved. A memory is loaded by `json.decode_saved`, so one with
-  an unknown name is refused. README.md says what that means for going back to an earlier release.
+- Every release reads what earlier ones saved. A memory is loaded by `json.decode_saved`, so one
+  with an unknown name is refused. README.md says what that means for going back a release.
 - A report whose reply doesn't fit its question's scheme or options is refused.
 - Adding a report takes time that follows the report's own size, at any ratio.
 - Only a single choice has two schemes. A multiple choice is always a spot check, even where another

@@ -90,8 +90,8 @@ fn main() {
 
 - **A name that this release doesn't know is refused,** at any depth. Don't use `json.decode`, which
   skips one: a memory whose `"limit"` had become `"mimit"` would load with no limit.
-- **Other damage may not be noticed,** such as a changed digit or a part that's gone. That can change
-  or drop the limit, or lose a remembered report.
+- **Other damage may not be noticed,** such as a changed digit or a part that's gone. That can
+  change or drop the limit, or lose a remembered report.
 - **Every memory that an earlier release saved still loads.**
 
 **Going back to a release from before `carry_over` stops a device from answering.** Loaded this way,
@@ -99,9 +99,9 @@ every memory that this release saved is refused there, even if it has no limit a
 carried over. Keep the file, which loads as it was once you're back. Any release that has
 `carry_over` reads it in full.
 
-If the program that you go back to uses `json.decode`, it does read the memory, and loses part of it:
-- **A release from before `carry_over` drops the carried copies,** and would make a second report for
-  the same answer. Don't ask a corrected question there, and carry the answers over again when
+If the program that you go back to uses `json.decode`, it reads the memory, but loses part of it:
+- **A release from before `carry_over` drops the carried copies,** and would make a second report
+  for the same answer. Don't ask a corrected question there, and carry the answers over again when
   you're back.
 - **A release from before there were limits also drops the limit and the spending,** and answers
   with no limit. When you're back, and before answering anything, call `state_older_ratio` with the
@@ -209,7 +209,7 @@ fn main() {
 - **The ratio can't change,** since a reply only suits its own.
 - **A refusal** changes nothing, and gives the first reason that applies, of `:different_kind`,
   `:different_option_count` or `:different_bounds`, `:moved_option` and `:different_ratio`. It
-  depends only on the two questions, so a new `Respondent` in your tests gets what every device will.
+  depends only on the two questions, so it's the same in your tests as on every device.
 - **The report is for the corrected question,** so only that one's tally accepts it. The two tallies
   don't merge.
 - **A report from before there were limits** still counts once at the stated ratio.
@@ -233,7 +233,8 @@ fn main() {
   than the declared ratio, as long as the bytes are uniformly random.
 - An answer that's given again gets the same report, whatever was asked or carried over in between.
   The same choices in another order, or repeated, are the same answer.
-- A `Respondent` reads back from JSON unchanged, and so does a report.
+- A `Respondent` that's saved and loaded as shown above is never refused, and is unchanged. A report
+  reads back from JSON unchanged too.
 
 **Limits and forms**
 - Each new report multiplies the spending by exactly its question's ratio, and never takes it above
@@ -302,8 +303,8 @@ No call into this package panics, unless memory runs out.
   isn't proved here. Nothing hides whether an answer changed, or that someone sent nothing.
 - **Error ranges are only tested,** including that they meet the confidence that you ask for. So is
   the last step of the argument that estimates are unbiased, which averages over a whole survey.
-- **Saves and loads are those of this release, with no damage in between.** An earlier one can refuse
-  a memory or drop part of it, as described above.
+- **Saves and loads are those of this release, with no damage in between.** An earlier one can
+  refuse a memory or drop part of it, as described above. That was tried by hand.
 - **Reports and memories tell questions apart by their fingerprints.** The text that's hashed for
   one is proved to differ whenever any setting does. That the hashes then differ rests on SHA-256.
 
@@ -320,7 +321,7 @@ No call into this package panics, unless memory runs out.
 - That a memory from before `carry_over` loads with its limit and spending, and that a carried
   report is accepted by the corrected question's tally.
 - That a memory with an unknown name is refused, and that a reply that an earlier release carried
-  over to a moved option stays there. What earlier releases do with today's memory was tried by hand.
+  over to a moved option stays there.
 - That a saved `Respondent` and a report survive a reader of JSON that rounds long numbers.
 - That a report whose reply doesn't fit the question's scheme or options is refused.
 - That reading and counting millions of reports is quick, and so is checking a correction of 100,000

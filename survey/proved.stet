@@ -376,6 +376,13 @@ pub proof fn a_memory_reads_back(respondent: Respondent) {
   }
 }
 
+// Being strict about names never locks a person out of a memory that was just saved.
+pub fn a_saved_memory_is_never_refused(respondent: Respondent) {
+  claim succeeds
+
+  _ = json.decode_saved<Respondent>(json.encode(respondent))
+}
+
 pub proof fn a_report_reads_back(report: Report) {
   claim json.try_decode<Report>(json.encode(report)) == report
 }
