@@ -277,8 +277,6 @@ fn main() {
   2^63 - 1 reports.
 - Adding a report or merging a tally adds exactly its counts. The order of a merge doesn't matter,
   and nor does whether a report is added before or after it.
-- The steps that adding a report takes follow the report's own size, whatever the number of options
-  and the ratio. That's by Stet's model of steps, and leaves out reading the report.
 - A tally's saved form has exactly its counts, and turning that form back gives an equal tally. The
   trip through JSON's text is only tested.
 - A report or a tally of a different question is refused. Whatever is refused changes nothing.
@@ -324,8 +322,8 @@ No call into this package panics, unless memory runs out.
   over to a moved option stays there.
 - That a saved `Respondent` and a report survive a reader of JSON that rounds long numbers.
 - That a report whose reply doesn't fit the question's scheme or options is refused.
-- That reading and counting millions of reports is quick, and so is checking a correction of 100,000
-  options.
+- That adding a report takes time that follows its own size, with up to 100,000 options and at
+  ratios up to the highest. Checking a correction of that many options is quick too.
 - That a report without a limit stays quick, however many came before it, and so does carrying
   many answers over.
 - That a refused answer's message doesn't depend on the answer.

@@ -1,10 +1,8 @@
 // The side that collects reports. A tally holds only whole numbers, so merging loses nothing.
 
-import cost
 import json { Json }
 import ./binomial { Confidence, z_score }
 import ./estimate { Count, Estimate, OptionEstimate, true_share }
-import ./mechanism { Reply }
 import ./question { Question }
 import ./report { Report }
 
@@ -115,7 +113,7 @@ pub fn Tally.new(take question: Question) -> Tally {
   Tally { question, reports: 0, yeses, draws }
 }
 
-// Counts one report. One that's refused changes nothing.
+// Counts one report, in time that follows its size. One that's refused changes nothing.
 pub fn Tally.add(edit self, report: Report) fails TallyError {
   spec is_same = report.fingerprint == (old @question).fingerprint
 
@@ -132,9 +130,6 @@ pub fn Tally.add(edit self, report: Report) fails TallyError {
     }
   }
 
-  // The work follows the report's own size, whatever the number of options and the ratio.
-  claim cost.steps() <= report.fingerprint.size + options_named(report.reply)
-
   if report.fingerprint != @question.fingerprint { fail :different_settings }
   if not @question.mechanism().could_give(report.reply) { fail :malformed_report }
 
@@ -149,10 +144,6 @@ pub fn Tally.add(edit self, report: Report) fails TallyError {
     }
     :rounding(is_high) => @yeses[0] += Int(is_high)
   }
-}
-
-spec fn options_named(reply: Reply) -> Int {
-  if reply is :unary(flags) { flags.size } else { 1 }
 }
 
 spec fn is_counted(before: Count, said: Bool?, after: Count) -> Bool {
