@@ -109,19 +109,15 @@ fn refusal_of(edit respondent: Respondent, correction: Correction) -> CarryError
   none
 }
 
-// Corrections cost nothing, whether or not they're refused. A none stands for a save and a load.
-pub fn corrections_are_free(edit respondent: Respondent, steps: [Correction?]) {
+// Corrections cost nothing, whether or not they're refused, and nor do saves and loads.
+pub fn corrections_are_free(edit respondent: Respondent, steps: [Step]) {
+  require steps.all(step => step is :carry_over(_) | :save_and_load)
   claim respondent.spent() == (old respondent).spent()
   claim respondent.limit() == (old respondent).limit()
 
   for step in steps {
     invariant respondent.spent() == (old respondent).spent()
 
-    if step is some(correction) {
-      respondent.carry_over(correction.from, correction.to) catch _ { continue }
-    } else {
-      proof a_memory_reads_back(respondent)
-      respondent = json.decode_saved<Respondent>(json.encode(respondent))
-    }
+    take_step(edit respondent, step) catch _ { continue }
   }
 }

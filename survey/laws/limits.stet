@@ -13,26 +13,15 @@ pub fn no_survey_passes_the_limit(limit: Ratio, steps: [Step]) -> List<Ratio> {
     invariant respondent.limit() == limit and respondent.is_within_limit()
     invariant respondent.spent() == Product.one().times_each(sent)
 
-    match step {
-      :single(ask) => {
-        is_new = needs_coins(respondent, ask.question, ask.answer)
-        _ = respondent.report(ask.question, ask.answer, ask.random) catch _ { continue }
-        if is_new { sent.push(ask.question.ratio) }
-      }
-      :form(form, random) => {
-        ratios = new_ratios_in(form, respondent)
-        _ = respondent.report_form(form, random) catch _ { continue }
-        proof lists_multiply(Product.one(), sent, ratios)
-        sent += ratios
-      }
-      :carry_over(correction) => {
-        respondent.carry_over(correction.from, correction.to) catch _ { continue }
-      }
-      :save_and_load => {
-        proof a_memory_reads_back(respondent)
-        respondent = json.decode_saved<Respondent>(json.encode(respondent))
-      }
+    ratios = match step {
+      :single(ask) => new_ratios_in([(ask.question, ask.answer)], respondent)
+      :form(form, _) => new_ratios_in(form, respondent)
+      :carry_over(_) | :save_and_load => List<Ratio>()
     }
+
+    take_step(edit respondent, step) catch _ { continue }
+    proof lists_multiply(Product.one(), sent, ratios)
+    sent += ratios
   }
 
   sent

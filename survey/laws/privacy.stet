@@ -28,21 +28,7 @@ pub fn asking_again_teaches_nothing(
   for step in between {
     invariant respondent.remembered(ask.question, ask.answer) == first.reply
 
-    match step {
-      :single(other) => {
-        _ = respondent.report(other.question, other.answer, other.random) catch _ { continue }
-      }
-      :form(form, random) => {
-        _ = respondent.report_form(form, random) catch _ { continue }
-      }
-      :carry_over(correction) => {
-        respondent.carry_over(correction.from, correction.to) catch _ { continue }
-      }
-      :save_and_load => {
-        proof a_memory_reads_back(respondent)
-        respondent = json.decode_saved<Respondent>(json.encode(respondent)) catch _ { continue }
-      }
-    }
+    take_step(edit respondent, step) catch _ { continue }
   }
 
   respondent.report(ask.question, ask.answer, new_random) == first

@@ -2,22 +2,17 @@
 
 part of proved
 
-// Saving and loading loses nothing, so a device that restarts still repeats its reports.
+// A memory that was just saved is never refused, and loads as it was. So a device that restarts
+// still repeats its reports.
 pub proof fn a_memory_reads_back(respondent: Respondent) {
+  claim if json.encode(respondent) returns saved {
+    json.decode_saved<Respondent>(saved) returns loaded and json.is_copy(loaded, respondent)
+  }
+
+  // A program that skips unknown names gets the same.
   claim if json.encode(respondent) returns saved {
     if json.try_decode<Respondent>(saved) returns loaded { json.is_copy(loaded, respondent) }
   }
-
-  claim if json.encode(respondent) returns saved {
-    if json.decode_saved<Respondent>(saved) returns loaded { json.is_copy(loaded, respondent) }
-  }
-}
-
-// Being strict about names never locks a person out of a memory that was just saved.
-pub fn a_saved_memory_is_never_refused(respondent: Respondent) {
-  claim succeeds
-
-  _ = json.decode_saved<Respondent>(json.encode(respondent))
 }
 
 pub proof fn a_report_reads_back(report: Report) {
