@@ -61,9 +61,10 @@ proof fn an_unmoved_answer_is_the_same(from: Question, to: Question, answer: Ans
   }
 }
 
-// A reply only goes to the answer that matches by position. If an option's text is on both lists,
-// then both of those answers choose it, or neither does.
-pub fn no_reply_goes_to_another_option(
+// If an option's text is on both lists, two answers that match by position both choose it, or
+// neither does. `a_carried_answer_gets_its_reply` says that a reply goes to the matching answer,
+// and `Respondent.carry_over` claims that it goes nowhere else. So none goes to another option.
+pub fn matching_answers_choose_the_same_options(
   edit respondent: Respondent,
   correction: Correction,
   before: Answer,
