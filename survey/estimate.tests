@@ -1,19 +1,17 @@
 import random
 import ./binomial { Confidence, z_score }
-import ./helpers { first_report, multiple_choice, single_choice }
-import ./mechanism { Ratio }
+import /tests/helpers { multiple_choice, single_choice, survey, tally_of }
+import ./mechanism { Ratio, Reply }
 import ./question { Answer, Question }
-import ./report { Report }
 import ./tally { Tally, WrongKind }
 
-fn yes_or_no_tally(yeses: Int, noes: Int, ratio: Ratio = 3) -> Tally {
-  var tally = Tally.new(single_choice(2, ratio))
-  for at in 0..yeses + noes {
-    reply = if at < yeses { 0 } else { 1 }
-    tally.add(Report { fingerprint: tally.question.fingerprint, reply: :direct(reply) })
-  }
+// The replies to a choice of two options, where a yes names the first.
+fn yeses_and_noes(yeses: Int, noes: Int) -> List<Reply> {
+  List.filled_by(yeses + noes, at => Reply.direct(if at < yeses { 0 } else { 1 }))
+}
 
-  tally
+fn highs_and_lows(highs: Int, lows: Int) -> List<Reply> {
+  List.filled_by(highs + lows, at => Reply.rounding(is_high: at < highs))
 }
 
 fn first(estimates: [OptionEstimate]) -> Estimate {
@@ -21,7 +19,7 @@ fn first(estimates: [OptionEstimate]) -> Estimate {
 }
 
 test "when a quarter of the replies are false, 40% saying yes means that 30% meant it" {
-  tally = yes_or_no_tally(4000, 6000)
+  tally = tally_of(single_choice(2), yeses_and_noes(4000, 6000))
   expect tally.shares().map(share => share.option) == ["0", "1"]
 
   // The standard error is 2 × sqrt(0.4 × 0.6 / 10000), or 0.0098.
@@ -35,11 +33,11 @@ test "when a quarter of the replies are false, 40% saying yes means that 30% mea
 }
 
 test "an empty tally has no estimates" {
-  expect yes_or_no_tally(0, 0).shares().map(share => share.estimate) == [none, none]
+  expect Tally.new(single_choice(2)).shares().map(share => share.estimate) == [none, none]
 }
 
 test "unlucky coins give neither a negative share nor a certain one" {
-  share = first(yes_or_no_tally(0, 100).shares())
+  share = first(tally_of(single_choice(2), yeses_and_noes(0, 100)).shares())
   expect share.unbiased == -0.5 and share.value == 0.0 and share.low == 0.0 and share.high > 0.15
 }
 
@@ -49,7 +47,8 @@ test "a range is possible and holds its value" (
   ratio: Ratio,
   sure: Confidence,
 ) {
-  share = first(yes_or_no_tally(Int(yeses) + 1, noes, ratio).shares(sure))
+  tally = tally_of(single_choice(2, ratio), yeses_and_noes(Int(yeses) + 1, noes))
+  share = first(tally.shares(sure))
   expect 0.0 <= share.low <= share.value <= share.high <= 1.0 and share.unbiased.is_finite()
 }
 
@@ -64,9 +63,7 @@ fn expect_honest(
 ) {
   var rng = random.new(1), misses = 0, error = 0.0, squared_error = 0.0, width = 0.0
   for _ in 0..surveys {
-    var tally = Tally.new(question)
-    for answer in answers { tally.add(first_report(question, answer, edit rng)) }
-    estimate = estimate_of(tally)
+    estimate = estimate_of(survey(question, answers, edit rng))
     if not (estimate.low <= truth <= estimate.high) { misses += 1 }
     error += estimate.unbiased - truth
     squared_error += (estimate.unbiased - truth).powi(2)
@@ -98,12 +95,7 @@ test "a multiple choice's estimates are unbiased, and their ranges hold" {
 }
 
 test "an option that no report has mentioned has no estimate" {
-  var tally = Tally.new(multiple_choice(2))
-  tally.add(Report {
-    fingerprint: tally.question.fingerprint,
-    reply: :spot_check(option: 1, is_yes: true),
-  })
-
+  tally = tally_of(multiple_choice(2), [:spot_check(option: 1, is_yes: true)])
   expect tally.shares().map(share => share.estimate is none) == [true, false]
 }
 
@@ -129,38 +121,25 @@ test "a number has no shares, and a choice has no mean" {
   numbers = Tally.new(Question.number("q", 0, 9, 3))
   expect numbers.mean() is none and numbers.sum() is none
   expect numbers.shares() fails WrongKind {}
-  expect yes_or_no_tally(1, 1).mean() fails WrongKind {}
+  expect tally_of(single_choice(2), yeses_and_noes(1, 1)).mean() fails WrongKind {}
 }
 
 test "a question with 50,000 options goes from answer to estimate" {
-  var rng = random.new(1), tally = Tally.new(single_choice(50_000, 1000))
-  for _ in 0..40 {
-    tally.add(first_report(tally.question, :choice("0"), edit rng))
-  }
-
-  shares = tally.shares()
+  var rng = random.new(1)
+  answers = List.filled(40, Answer.choice("0"))
+  shares = survey(single_choice(50_000, 1000), answers, edit rng).shares()
   expect shares.size == 50_000 and first(shares).low > 0.3
-}
-
-fn number_tally(low: Int, high: Int, highs: Int, lows: Int, ratio: Ratio = 3) -> Tally {
-  var tally = Tally.new(Question.number("q", low, high, ratio))
-  for at in 0..highs + lows {
-    tally.add(Report {
-      fingerprint: tally.question.fingerprint,
-      reply: :rounding(is_high: at < highs),
-    })
-  }
-
-  tally
 }
 
 // These bounds are further apart than an F64 can say exactly.
 test "if everyone gives a bound as their answer, the mean is that bound" {
   (far, near) = each((-9_007_199_254_740_993, 2), (Int.min_value(), 100), (Int.min_value(), -1))
-  top = number_tally(far, near, highs: 75, lows: 25).mean() else panic("no mean")
+  up_to_near = Question.number("q", far, near, 3)
+  top = tally_of(up_to_near, highs_and_lows(75, 25)).mean() else panic("no mean")
   expect top.value == F64(near) and top.high == F64(near)
 
-  bottom = number_tally(near, -(far + 1), highs: 25, lows: 75).mean() else panic("no mean")
+  from_near = Question.number("q", near, -(far + 1), 3)
+  bottom = tally_of(from_near, highs_and_lows(25, 75)).mean() else panic("no mean")
   expect bottom.value == F64(near) and bottom.low == F64(near)
 }
 
@@ -174,7 +153,8 @@ test "a mean's range is within the bounds and holds its value" (
 ) {
   if a == b { return }
   (low, high) = (min(a, b), max(a, b))
-  mean = number_tally(low, high, Int(highs) + 1, lows, ratio).mean(sure) else panic("no mean")
+  tally = tally_of(Question.number("q", low, high, ratio), highs_and_lows(Int(highs) + 1, lows))
+  mean = tally.mean(sure) else panic("no mean")
   expect F64(low) <= mean.low <= mean.value <= mean.high <= F64(high) and mean.unbiased.is_finite()
 }
 

@@ -1,5 +1,5 @@
 import random
-import ./helpers { first_report, multiple_choice, single_choice }
+import /tests/helpers { coins_for, first_report, multiple_choice, single_choice }
 
 type Pick = Int where 0 <= it < 3
 
@@ -11,9 +11,8 @@ test "an answer always gets its first report, whatever came between" (
   var respondent = Respondent.new(), rng = random.new(seed), firsts = Map<(Int, Int), Report>()
   for (which, option) in asks {
     question = questions[which]
-    bytes = rng.bytes(question.random_bytes_needed())
-    var stranger = Respondent.new()
-    fresh = stranger.report(question, :choice("{option}"), bytes)
+    bytes = coins_for(question, edit rng)
+    fresh = first_report(question, :choice("{option}"), bytes)
     expect respondent.report(question, :choice("{option}"), bytes)
       == firsts.get_or_insert((which, option), fresh)
   }
@@ -53,7 +52,7 @@ test "only a new report needs random bytes" {
 fn reply_counts(question: Question, answer: Answer, edit rng: random.Rng) -> Map<Reply, Int> {
   var counts = Map<Reply, Int>()
   for _ in 0..100_000 {
-    counts.increment(first_report(question, answer, edit rng).reply)
+    counts.increment(first_report(question, answer, coins_for(question, edit rng)).reply)
   }
 
   counts

@@ -1,16 +1,7 @@
 import random
-import ./helpers { first_report, multiple_choice, single_choice }
+import /tests/helpers { coins_for, first_report, multiple_choice, single_choice, tally_of }
 import ./mechanism { Ratio, Reply, Scheme }
 import ./question { Answer }
-
-fn tally_of(question: Question, replies: [Reply]) -> Tally {
-  var tally = Tally.new(question)
-  for reply in replies {
-    tally.add(Report { fingerprint: question.fingerprint, reply })
-  }
-
-  tally
-}
 
 test "a tally counts what each report says of each option" {
   direct = tally_of(single_choice(3), [:direct(0), :direct(2), :direct(2)])
@@ -35,7 +26,7 @@ fn expect_exact_merge(question: Question, answer: Answer, sites: [Site], seed: u
   var whole = Tally.new(question)
   var parts = List.filled(3, Tally.new(question))
   for site in sites {
-    report = first_report(question, answer, edit rng)
+    report = first_report(question, answer, coins_for(question, edit rng))
     whole.add(report)
     parts[site].add(report)
   }
@@ -144,7 +135,7 @@ test "counting takes time in proportion to what the reports say" {
   )
 
   var rng = random.new(1), tally = Tally.new(question)
-  report = first_report(question, answer, edit rng)
+  report = first_report(question, answer, coins_for(question, edit rng))
   people = 200_000 / if report.reply is :unary(flags) { flags.size } else { 1 }
   for _ in 0..people { tally.add(report) }
   expect tally.reports == people

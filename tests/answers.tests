@@ -1,20 +1,11 @@
 // Follows answers all the way to their estimates. The ratio is so high that no report is false, so
 // nothing hides an answer that's lost or moved on the way.
 
-import deniable { Answer, Question, Ratio, Respondent, Tally }
+import deniable { Answer, Question, Ratio }
 import random
+import ./helpers { survey }
 
 const no_privacy: Ratio = 1_000_000_000_000_000
-
-fn survey(question: Question, answers: [Answer], seed: u32) -> Tally {
-  var tally = Tally.new(question), rng = random.new(seed)
-  for answer in answers {
-    var respondent = Respondent.new()
-    tally.add(respondent.report(question, answer, rng.bytes(question.random_bytes_needed())))
-  }
-
-  tally
-}
 
 const months: [Str; 12] = [
   "jan", "feb", "mar", "apr", "may", "jun", "jul", "aug", "sep", "oct", "nov", "dec",
@@ -24,7 +15,8 @@ type Month = Int where 0 <= it < 12
 
 test "each option's total is the number of people who chose it" (chosen: List<Month>, seed: u32) {
   question = Question.single_choice("q", months, no_privacy)
-  tally = survey(question, chosen.map(month => Answer.choice(months[month])), seed)
+  var rng = random.new(seed)
+  tally = survey(question, chosen.map(month => Answer.choice(months[month])), edit rng)
   expect tally.totals().map(total => total.estimate?.value.round() else 0.0)
     == List.filled_by(12, month => F64(chosen.count(each => each == month)))
 }
@@ -32,9 +24,10 @@ test "each option's total is the number of people who chose it" (chosen: List<Mo
 test "a multiple choice keeps every tick, and adds none" (ticked: List<Month>, seed: u32) {
   question = Question.multiple_choice("q", months, no_privacy)
   answer = Answer.choices(ticked.map(month => Text(months[month])))
+  var rng = random.new(seed)
 
   // With this many people, every option gets a spot check.
-  for month, share in survey(question, List.filled(600, answer), seed).shares() {
+  for month, share in survey(question, List.filled(600, answer), edit rng).shares() {
     estimate = share.estimate else panic("{share.option} was never drawn")
     expect estimate.value.is_near(if ticked.has(month) { 1.0 } else { 0.0 }, 1e-9)
   }
@@ -43,8 +36,9 @@ test "a multiple choice keeps every tick, and adds none" (ticked: List<Month>, s
 test "a number that everyone gives is the mean" {
   number = each(18..=28)
   question = Question.number("q", 18, 28, no_privacy)
-  mean =
-    survey(question, List.filled(10_000, Answer.number(number)), 1).mean() else panic("no mean")
+  var rng = random.new(1)
+  tally = survey(question, List.filled(10_000, Answer.number(number)), edit rng)
+  mean = tally.mean() else panic("no mean")
 
   // Each report still names one end of the range, so the standard error is up to 0.05.
   expect mean.value.is_near(F64(number), 0.2)
@@ -55,8 +49,10 @@ test "in a long list, only the option that everyone chose gets a large share" {
   chosen = each(0..12)
   question = Question.single_choice("q", months, 3)
   expect question.scheme() == :unary
-  for month, share in survey(question, List.filled(4000, Answer.choice(months[chosen])), 1)
-      .shares() {
+
+  var rng = random.new(1)
+  tally = survey(question, List.filled(4000, Answer.choice(months[chosen])), edit rng)
+  for month, share in tally.shares() {
     estimate = share.estimate else panic("no estimate")
     expect estimate.value.is_near(if month == chosen { 1.0 } else { 0.0 }, 0.15)
   }

@@ -3,7 +3,7 @@
 import deniable { Answer, Question, Ratio, Report, Respondent, Tally }
 import json
 import random
-import ./helpers { load, reloaded, with_limit, yes_or_no }
+import ./helpers { ChoiceKind, choice_of, load, numbered, reloaded, with_limit, yes_or_no }
 
 fn typo() -> Question { yes_or_no("Do you smoek?", 3) }
 fn corrected() -> Question { yes_or_no("Do you smoke?", 3) }
@@ -117,26 +117,17 @@ test "options that are reworded as well as moved are still matched by position" 
   expect respondent.report(after, :choice("Yes"), names_truth) fails :over_limit
 }
 
-fn choice_of(is_multiple: Bool, options: [Text], ratio: Ratio = 3) -> Question {
-  texts = options.map(option => option[..])
-  if is_multiple { return Question.multiple_choice("q", texts, ratio) }
-  Question.single_choice("q", texts, ratio)
-}
-
 // Work that grew with the square of the options would run out of steps.
 test "a move is found among 100,000 options, and rewording them is no move" {
-  is_multiple = each(false, true)
-  options = List.filled_by(100_000, at => "{at}")
-  from = choice_of(is_multiple, options)
+  kind = each(ChoiceKind.all)
+  options = numbered(100_000)
+  from = choice_of(kind, options)
   var respondent = Respondent.new()
 
-  swapped = choice_of(is_multiple, options[..99_998] + ["99999", "99998"])
+  swapped = choice_of(kind, options[..99_998] + ["99999", "99998"])
   expect respondent.carry_over(from, swapped) fails :moved_option
-  expect respondent.carry_over(from, choice_of(is_multiple, options[..99_999] + ["last"])) succeeds
-  expect respondent.carry_over(
-    from,
-    choice_of(is_multiple, options.map(text => "{text}.")),
-  ) succeeds
+  expect respondent.carry_over(from, choice_of(kind, options[..99_999] + ["last"])) succeeds
+  expect respondent.carry_over(from, choice_of(kind, options.map(text => "{text}."))) succeeds
 }
 
 // The last release that allowed a move saved this, after "yes" to a choice of "yes", "no" was

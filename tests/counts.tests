@@ -1,19 +1,9 @@
 // Compares saved tallies with counts that are worked out from a plain list of their replies.
 
-import deniable { Question, Ratio, Reply, Report, Tally }
+import deniable { Question, Reply, Report, Tally }
 import json
 import random
-
-fn single_choice(options: Size, ratio: Ratio) -> Question {
-  labels = List.filled_by(options, option => "{option}")
-  Question.single_choice("q", labels.map(label => label[..]), ratio)
-}
-
-// The text that every release has saved for these yeses and noes.
-fn saved_text(question: Question, reports: Int, counts: [(Int, Int)]) -> Text {
-  listed = counts.map(((yes, no)) => "\{\"yes\":{yes},\"no\":{no}}").join(",")
-  "\{\"question\":{json.encode(question)},\"reports\":{reports},\"counts\":[{listed}]}"
-}
+import ./helpers { saved_tally, single_choice }
 
 fn count_of(replies: [Reply], option: Int) -> (Int, Int) {
   said = replies.filter_map(reply => match reply {
@@ -26,7 +16,7 @@ fn count_of(replies: [Reply], option: Int) -> (Int, Int) {
   (said.count(is_yes => is_yes), said.count(is_yes => not is_yes))
 }
 
-fn any_reply(question: Question, options: Size, edit rng: random.Rng) -> Reply {
+fn uniform_reply(question: Question, options: Size, edit rng: random.Rng) -> Reply {
   match question.scheme() {
     :direct => :direct(rng.below(options))
     :unary => :unary(List.filled_by(options, _ => rng.below(2) == 0))
@@ -57,7 +47,7 @@ test "a tally holds just the counts of its reports, through merges, saves and lo
   for step in steps {
     match step {
       :add(site) => {
-        reply = any_reply(question, options, edit rng)
+        reply = uniform_reply(question, options, edit rng)
         tallies[site].add(Report { fingerprint: question.fingerprint, reply })
         replies[site].push(reply)
       }
@@ -70,7 +60,7 @@ test "a tally holds just the counts of its reports, through merges, saves and lo
 
     for site, tally in tallies {
       counts = List.filled_by(options, option => count_of(replies[site], option))
-      saved = saved_text(question, replies[site].size, counts)
+      saved = saved_tally(question, replies[site].size, counts)
       expect json.encode(tally) == saved and json.decode<Tally>(saved) == tally
     }
   }
@@ -95,7 +85,7 @@ test "3 million reports of a single choice with 41,000 options are counted quick
     if named.has(option) { (1_000_000, 2_000_000) } else { (0, 3_000_000) }
   })
 
-  expect json.encode(whole) == saved_text(question, 3_000_000, counts)
+  expect json.encode(whole) == saved_tally(question, 3_000_000, counts)
 
   saved_half = json.encode(tally_of_sent(question, named, 500_000))
   var merged = json.decode<Tally>(saved_half)

@@ -1,9 +1,10 @@
 // Compares every estimate with a slow model, which works from the replies and the textbook's
 // formulas. It shares no code with the package.
 
-import deniable { Confidence, Estimate, Question, Ratio, Reply, Report, Tally }
+import deniable { Confidence, Estimate, Question, Ratio, Reply, Tally }
 import json
 import random
+import ./helpers { choice_of, saved_tally, tally_of }
 
 // What the replies said of one option, and the chance of a yes if that's false and if it's true.
 data Evidence { yeses: Int, trials: Int, if_false: F64, if_true: F64 }
@@ -79,17 +80,8 @@ fn expect_as_modeled(estimate: Estimate?, seen: Evidence, confidence: F64, from:
     <= max(exact_lower_limit(above, trials, confidence), least) + tolerance
 }
 
-fn tally_of(question: Question, replies: [Reply]) -> Tally {
-  var tally = Tally.new(question)
-  for reply in replies {
-    tally.add(Report { fingerprint: question.fingerprint, reply })
-  }
-
-  tally
-}
-
 // Later options get more yeses, so that one option's estimate can't pass for another's.
-fn any_reply(question: Question, options: Int, edit rng: random.Rng) -> Reply {
+fn skewed_reply(question: Question, options: Int, edit rng: random.Rng) -> Reply {
   match question.scheme() {
     :direct => :direct(max(rng.below(options), rng.below(options)))
     :unary => :unary(List.filled_by(options, at => rng.below(2 * options) <= at))
@@ -107,12 +99,10 @@ test "every option's share and total are the model's" (reports: Reports, seed: u
   options = each(2, 5, 12)
   ratio: Ratio = each(1.1, 3, 20)
   labels = List.filled_by(options, at => "option {options - at}")
-  names = labels.map(label => label[..])
-  question =
-    each(Question.single_choice("q", names, ratio), Question.multiple_choice("q", names, ratio))
+  question = choice_of(each(:single, :multiple), labels, ratio)
 
   var rng = random.new(seed)
-  replies = List.filled_by(reports, _ => any_reply(question, options, edit rng))
+  replies = List.filled_by(reports, _ => skewed_reply(question, options, edit rng))
   tally = tally_of(question, replies)
   confidence: Confidence = 0.3 + 0.699 * rng.float()
   (shares, totals) = (tally.shares(confidence), tally.totals(confidence))
@@ -131,7 +121,7 @@ test "a number's mean and sum are the model's" (reports: Reports, seed: u32) {
   question = Question.number("q", low, high, each(1.1, 3, 20))
 
   var rng = random.new(seed)
-  replies = List.filled_by(reports, _ => any_reply(question, 1, edit rng))
+  replies = List.filled_by(reports, _ => skewed_reply(question, 1, edit rng))
   tally = tally_of(question, replies)
   confidence: Confidence = 0.3 + 0.699 * rng.float()
   seen = evidence(question, 1, replies, 0)
@@ -151,10 +141,7 @@ test "a large tally's range is the usual number of standard errors" {
   reports = each(1_000_000, 1_000_000_000, 1_000_000_000_000, 9_000_000_000_000_000_000)
   (confidence, errors) = each((0.8, 1.281552), (0.95, 1.959964), (0.999999, 4.891638))
   (question, yeses) = (Question.number("q", 0, 1, 3), reports / 5 * 2)
-  counts = "[\{\"yes\":{yeses},\"no\":{reports - yeses}}]"
-  tally = json.decode<Tally>(
-    "\{\"question\":{json.encode(question)},\"reports\":{reports},\"counts\":{counts}}"
-  )
+  tally = json.decode<Tally>(saved_tally(question, reports, [(yeses, reports - yeses)]))
 
   // A quarter of the replies are false, so 40% of them stand for 30%, and the error is doubled.
   mean = tally.mean(confidence) else panic("no mean")

@@ -1,9 +1,9 @@
 // Whole forms, seen as a user of the package sees them.
 
-import deniable { Answer, Question, Report, Respondent }
+import deniable { Answer, Question, Respondent }
 import json
 import random
-import ./helpers { with_limit, yes_or_no }
+import ./helpers { first_report, with_limit, yes_or_no }
 
 fn x() -> Question { yes_or_no("X", 2) }
 fn y() -> Question { Question.multiple_choice("Y", ["a", "b", "c"], 3) }
@@ -39,12 +39,6 @@ fn fresh_bytes(seed: Int, count: Size) -> List<u8> {
   rng.bytes(count)
 }
 
-// The report of someone who's asked nothing else.
-fn alone(entry: (Question, Answer), bytes: [u8]) -> Report {
-  var respondent = Respondent.new()
-  respondent.report(entry.0, entry.1, bytes)
-}
-
 test "a form is refused whole, or each question is answered from its own bytes" {
   (form, bytes) = (xyz(), fresh_bytes(each(0..40), 40))
   var respondent = with_limit(12)
@@ -55,8 +49,11 @@ test "a form is refused whole, or each question is answered from its own bytes" 
   expect respondent.report_form(form, bytes[..31]) fails :too_few_random_bytes(32)
   expect json.encode(respondent) == json.encode(with_limit(15))
 
-  expect respondent.report_form(form, bytes[..each(32, 40)])
-    == [alone(form[0], bytes[..8]), alone(form[1], bytes[8..24]), alone(form[2], bytes[24..32])]
+  expect respondent.report_form(form, bytes[..each(32, 40)]) == [
+    first_report(form[0].0, form[0].1, bytes[..8]),
+    first_report(form[1].0, form[1].1, bytes[8..24]),
+    first_report(form[2].0, form[2].1, bytes[24..32]),
+  ]
   expect respondent.left() == 1
 }
 
@@ -68,7 +65,11 @@ test "a remembered report in a form costs nothing, but keeps its stretch of byte
 
   expect respondent.report_form(form, bytes[..31]) fails :too_few_random_bytes(32)
   reports = respondent.report_form(form, bytes)
-  expect reports == [alone(form[0], bytes[..8]), first, alone(form[2], bytes[24..])]
+  expect reports == [
+    first_report(form[0].0, form[0].1, bytes[..8]),
+    first,
+    first_report(form[2].0, form[2].1, bytes[24..]),
+  ]
   expect respondent.left() == 2
   expect respondent.report_form(form, []) == reports
   expect respondent.report_form(xyz("no", 8), bytes) fails :over_limit

@@ -3,7 +3,9 @@
 import deniable { Answer, Question, Report, Respondent, Tally }
 import json { Json }
 import random
-import ./helpers { load, with_limit }
+import ./helpers {
+  coins_for, first_report, load, multiple_choice, saved_tally, single_choice, with_limit,
+}
 
 fn one_of_each_scheme() -> List<(Question, Answer)> {
   [
@@ -18,8 +20,8 @@ fn one_of_each_scheme() -> List<(Question, Answer)> {
 test "questions, reports and tallies read back as they were written" (seed: u32) {
   var rng = random.new(seed)
   for (question, answer) in one_of_each_scheme() {
-    var respondent = Respondent.new(), tally = Tally.new(question)
-    report = respondent.report(question, answer, rng.bytes(question.random_bytes_needed()))
+    var tally = Tally.new(question)
+    report = first_report(question, answer, coins_for(question, edit rng))
     tally.add(report)
     expect json.decode<Question>(json.encode(question)) == question
     expect json.decode<Report>(json.encode(report)) == report
@@ -31,9 +33,9 @@ test "a device that restarts from its saved memory repeats its report" (seed: u3
   var rng = random.new(seed)
   for (question, answer) in one_of_each_scheme() {
     var before = Respondent.new()
-    report = before.report(question, answer, rng.bytes(question.random_bytes_needed()))
+    report = before.report(question, answer, coins_for(question, edit rng))
     var after = load(json.encode(before))
-    expect after.report(question, answer, rng.bytes(question.random_bytes_needed())) == report
+    expect after.report(question, answer, coins_for(question, edit rng)) == report
   }
 }
 
@@ -66,8 +68,7 @@ test "each of the first release's reports counts once at the ratio that's stated
 
 test "a report holds only the fingerprint and the reply" {
   question = Question.single_choice("pet", ["cat", "dog"], 3)
-  var respondent = Respondent.new()
-  expect json.encode(respondent.report(question, :choice("dog"), [0; 8]))
+  expect json.encode(first_report(question, :choice("dog"), [0; 8]))
     == `{"fingerprint":"` + question.fingerprint + `","reply":{"direct":0}}`
 }
 
@@ -86,23 +87,21 @@ test "a question that's read is checked like one that's declared" {
   expect json.try_decode<Question>(pet.replace(good, bad)) is none
 }
 
-fn read_tally(question: Str, reports: Int, counts: [(Int, Int)]) -> Tally? {
-  listed = counts.map(((yes, no)) => "\{\"yes\":{yes},\"no\":{no}}").join(",")
-  json.try_decode<Tally>("\{\"question\":{question},\"reports\":{reports},\"counts\":[{listed}]}")
-}
-
 test "a tally that no reports could add up to can't be read" {
-  most = Int.max_value()
-  expect read_tally(pet, 3, [(1, 2), (2, 1)]) is not none
-  expect read_tally(pet, 3, [(3, 0)]) is none
-  expect read_tally(pet, 3, [(-1, 4), (4, -1)]) is none
-  expect read_tally(pet, 3, [(2, 1), (2, 1)]) is none
-  expect read_tally(pet, 3, [(1, 0), (2, 0)]) is none
-  expect read_tally(pet, most, [(most, most), (most, most)]) is none
+  (single, multiple, most) = (single_choice(2), multiple_choice(2), Int.max_value())
+  expect json.try_decode<Tally>(saved_tally(single, 3, [(1, 2), (2, 1)])) is not none
+  expect json.try_decode<Tally>(saved_tally(multiple, 3, [(1, 0), (1, 1)])) is not none
 
-  pets = pet.replace("single", "multiple")
-  expect read_tally(pets, 3, [(1, 0), (1, 1)]) is not none
-  expect read_tally(pets, 3, [(1, 1), (1, 1)]) is none
+  impossible = each(
+    saved_tally(single, 3, [(3, 0)]),
+    saved_tally(single, 3, [(-1, 4), (4, -1)]),
+    saved_tally(single, 3, [(2, 1), (2, 1)]),
+    saved_tally(single, 3, [(1, 0), (2, 0)]),
+    saved_tally(single, most, [(most, most), (most, most)]),
+    saved_tally(multiple, 3, [(1, 1), (1, 1)]),
+  )
+
+  expect json.try_decode<Tally>(impossible) is none
 }
 
 // What JavaScript's `JSON.stringify(JSON.parse(text))` makes of a text that has no escaped quotes.
@@ -158,7 +157,7 @@ test "no memory or report is changed by a reader that holds numbers as floats" (
 
   var rng = random.new(seed), before = Respondent.new(), reports = List<Report>()
   for (question, answer) in asks {
-    reports.push(before.report(question, answer, rng.bytes(question.random_bytes_needed())))
+    reports.push(before.report(question, answer, coins_for(question, edit rng)))
   }
 
   // With no random bytes, an answer that was forgotten fails.

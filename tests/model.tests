@@ -4,7 +4,7 @@ import big { Integer }
 import deniable { Answer, CarryError, Question, Ratio, Report, Respondent }
 import json
 import random
-import ./helpers { load, reloaded }
+import ./helpers { first_report, load, reloaded }
 
 // With so few questions and answers, steps often repeat one. Answer 2 is never allowed.
 type Which = Int where 0 <= it < 5
@@ -90,9 +90,8 @@ fn Model.answer(edit self, entries: [Entry], bytes: [u8]) -> Outcome {
   @costs += costs
   for at, entry in entries {
     if @reports.has(entry) { continue }
-    var stranger = Respondent.new()
     stretch = bytes[bytes_for(entries[..at])..bytes_for(entries[..at + 1])]
-    @reports[entry] = stranger.report(entry.version.question(), entry.answer(), stretch)
+    @reports[entry] = first_report(entry.version.question(), entry.answer(), stretch)
   }
 
   :reports(entries.map(entry => @reports[entry]))
