@@ -6,18 +6,27 @@ import json
 import random
 import ./helpers { first_report, load, reloaded }
 
-// With so few questions and answers, steps often repeat one. Answer 2 is never allowed.
-type Which = Int where 0 <= it < 5
-type Wording = Int where 0 <= it < 4
-data Version { which: Which, wording: Wording }
-type Said = Int where 0 <= it < 3
+// With so few questions and answers, steps often repeat one. The short list and the cheap one
+// differ only in ratio, and the long one is long enough to take eight bytes for each option.
+table Topic  | kind: Kind | options: Int | ratio: Ratio | bytes: Int {
+  short_list | :single    | 2            | 2            | 8
+  ticks      | :multiple  | 2            | 3            | 16
+  number     | :number    | 0            | 2.5          | 8
+  long_list  | :single    | 7            | 1.5          | 56
+  cheap_list | :single    | 2            | 1.001        | 8
+}
+
+type Kind = single | multiple | number
+type Wording = first | second | third | swapped
+data Version { topic: Topic, wording: Wording }
+
+// No question allows a maybe.
+type Said = yes | no | maybe
 data Entry { version: Version, said: Said }
 type Entries = List<Entry> where it.size <= 4
 
 // Most of the limits are products of the questions' ratios, so that they can be reached exactly.
-const ratios: [Ratio; 5] = [2, 3, 2.5, 1.5, 1.001]
 const limits: [Ratio; 10] = [1.001, 2, 3.003, 6, 7.5, 15, 22.5, 44.999, 90, 1000]
-const bytes_of: [Int; 5] = [8, 16, 8, 56, 8]
 type Limit = Int where 0 <= it < 10
 type Supply = enough | one_short | nothing
 
@@ -25,30 +34,38 @@ type Step =
   | single(Entry, Supply)
   | form(Entries, Supply)
   | set_limit(Limit)
-  | state_older(Which)
+  | state_older(Topic)
   | carry_over(from: Version, to: Version)
   | reload
 
-fn Version.is_swapped(self) -> Bool { @wording == 3 }
+// Each wording has its own name, and its own spelling of "yes".
+fn Version.yes(self) -> Text { "yes {@wording}" }
 
-// Each wording has its own name, and its own spelling of "yes". The last one lists "no" before it.
+// The swapped wording lists "no" before "yes". A number has no options to swap.
+fn Version.is_swapped(self) -> Bool { @wording is :swapped and @topic.kind is not :number }
+
 fn Version.question(self) -> Question {
-  (name, yes, ratio) = ("q{@wording}", "yes{@wording}", ratios[@which])
+  (name, yes) = ("q {@wording}", @yes())
   (a, b): (Str, Str) = if @is_swapped() { ("no", yes) } else { (yes, "no") }
-  match @which {
-    1 => Question.multiple_choice(name, [a, b], ratio)
-    2 => Question.number(name, 0, 1, ratio)
-    3 => Question.single_choice(name, [a, b, "c", "d", "e", "f", "g"], ratio)
-    else => Question.single_choice(name, [a, b], ratio)
+  options: [Str; 7] = [a, b, "c", "d", "e", "f", "g"]
+  match @topic.kind {
+    :single => Question.single_choice(name, options[..@topic.options], @topic.ratio)
+    :multiple => Question.multiple_choice(name, options[..@topic.options], @topic.ratio)
+    :number => Question.number(name, 0, 1, @topic.ratio)
   }
 }
 
 fn Entry.answer(self) -> Answer {
-  word = ["yes{@version.wording}", "no", "maybe"][@said]
-  match @version.which {
-    1 => :choices([word])
-    2 => :number(@said)
-    else => :choice(word)
+  (word, number): (Text, Int) = match @said {
+    :yes => (@version.yes(), 0)
+    :no => ("no", 1)
+    :maybe => ("maybe", 2)
+  }
+
+  match @version.topic.kind {
+    :single => :choice(word)
+    :multiple => :choices([word])
+    :number => :number(number)
   }
 }
 
@@ -79,9 +96,9 @@ type Outcome = reports(List<Report>) | twice | not_allowed(Int) | over_limit | t
 
 fn Model.answer(edit self, entries: [Entry], bytes: [u8]) -> Outcome {
   if Set.of(entries.map(entry => entry.version)).size < entries.size { return :twice }
-  if entries.find_where(entry => entry.said == 2) is some(at) { return :not_allowed(at) }
+  if entries.find_where(entry => entry.said is :maybe) is some(at) { return :not_allowed(at) }
 
-  costs = entries.filter(entry => not @reports.has(entry)).map(entry => ratios[entry.version.which])
+  costs = entries.filter(entry => not @reports.has(entry)).map(entry => entry.version.topic.ratio)
   if not @fits(costs) { return :over_limit }
   if not costs.is_empty() and bytes.size < bytes_for(entries) {
     return :too_few(bytes_for(entries))
@@ -99,13 +116,12 @@ fn Model.answer(edit self, entries: [Entry], bytes: [u8]) -> Outcome {
 
 // Returns the reason, if it's refused.
 fn Model.carry_over(edit self, from: Version, to: Version) -> CarryError? {
-  kinds = ["single", "multiple", "number", "single", "single"]
-  if kinds[from.which] != kinds[to.which] { return :different_kind }
-  if (from.which == 3) != (to.which == 3) { return :different_option_count }
-  if from.is_swapped() != to.is_swapped() and from.which != 2 { return :moved_option }
-  if ratios[from.which] != ratios[to.which] { return :different_ratio }
+  if from.topic.kind != to.topic.kind { return :different_kind }
+  if from.topic.options != to.topic.options { return :different_option_count }
+  if from.is_swapped() != to.is_swapped() { return :moved_option }
+  if from.topic.ratio != to.topic.ratio { return :different_ratio }
 
-  for said in 0..2 {
+  for said in Said.all {
     report = @reports.get(Entry { version: from, said }) else continue
     if @reports.has(Entry { version: to, said }) { continue }
     @reports[Entry { version: to, said }] = Report {
@@ -117,7 +133,7 @@ fn Model.carry_over(edit self, from: Version, to: Version) -> CarryError? {
   none
 }
 
-fn bytes_for(entries: [Entry]) -> Int { entries.sum(entry => bytes_of[entry.version.which]) }
+fn bytes_for(entries: [Entry]) -> Int { entries.sum(entry => entry.version.topic.bytes) }
 
 fn Supply.bytes(self, entries: [Entry], edit rng: random.Rng) -> List<u8> {
   rng.bytes(match self {
@@ -167,13 +183,16 @@ fn as_older(respondent: Respondent) -> Respondent {
 
 // Among all 20 versions, steps would seldom meet. So each run keeps to one wording of every
 // question, or to every wording of one, or to the two questions that differ only in ratio.
-type Focus = one_wording | one_question(Which) | two_ratios
+type Focus = one_wording | one_question(Topic) | two_ratios
 
 fn Focus.version(self, drawn: Version) -> Version {
   match self {
-    :one_wording => Version { ..drawn, wording: 0 }
-    :one_question(which) => Version { ..drawn, which }
-    :two_ratios => Version { ..drawn, which: drawn.which % 2 * 4 }
+    :one_wording => Version { ..drawn, wording: :first }
+    :one_question(topic) => Version { ..drawn, topic }
+    :two_ratios => match drawn.topic {
+      :short_list | :ticks | :number => Version { ..drawn, topic: :short_list }
+      :long_list | :cheap_list => Version { ..drawn, topic: :cheap_list }
+    }
   }
 }
 
@@ -191,10 +210,10 @@ fn Focus.step(self, drawn: Step) -> Step {
 test "a respondent agrees with the model" (
   older: Entries,
   steps: List<Step>,
-  which: Which,
+  topic: Topic,
   seed: u32,
 ) {
-  focus = each(Focus.one_wording, :one_question(which), :two_ratios)
+  focus = each(Focus.one_wording, :one_question(topic), :two_ratios)
   var respondent = Respondent.new(), model = Model {}, rng = random.new(seed)
   for drawn in if each(false, true) { older[..] } else { older[..0] } {
     entry = focus.entry(drawn)
@@ -231,7 +250,7 @@ fn take_step(edit respondent: Respondent, edit model: Model, step: Step, edit rn
       questions = entries.map(entry => entry.version.question())
       expect Respondent.random_bytes_needed(questions) == bytes_for(entries)
       expect respondent.fits_limit(questions)
-        == model.fits(entries.map(entry => ratios[entry.version.which]))
+        == model.fits(entries.map(entry => entry.version.topic.ratio))
 
       bytes = supply.bytes(entries, edit rng)
       expect answer_form(edit respondent, entries, bytes) == model.answer(entries, bytes)
@@ -243,12 +262,12 @@ fn take_step(edit respondent: Respondent, edit model: Model, step: Step, edit rn
       respondent.set_limit(limits[at])
       model.limit = limits[at]
     }
-    :state_older(which) if model.unknown_costs == 0 => {
-      expect respondent.state_older_ratio(ratios[which]) fails :every_cost_is_known
+    :state_older(topic) if model.unknown_costs == 0 => {
+      expect respondent.state_older_ratio(topic.ratio) fails :every_cost_is_known
     }
-    :state_older(which) => {
-      respondent.state_older_ratio(ratios[which])
-      model.costs += List.filled(model.unknown_costs, ratios[which])
+    :state_older(topic) => {
+      respondent.state_older_ratio(topic.ratio)
+      model.costs += List.filled(model.unknown_costs, topic.ratio)
       model.unknown_costs = 0
     }
     :carry_over(from, to) => {
