@@ -3,7 +3,7 @@
 import deniable { Answer, Question, Ratio, Report, Respondent, Tally }
 import json
 import random
-import ./helpers { ChoiceKind, choice_of, load, numbered, reloaded, with_limit, yes_or_no }
+import ./helpers { ChoiceKind, choice_of, numbered, reloaded, with_limit, yes_or_no }
 
 fn typo() -> Question { yes_or_no("Do you smoek?", 3) }
 fn corrected() -> Question { yes_or_no("Do you smoke?", 3) }
@@ -128,23 +128,6 @@ test "a move is found among 100,000 options, and rewording them is no move" {
   expect respondent.carry_over(from, swapped) fails :moved_option
   expect respondent.carry_over(from, choice_of(kind, options[..99_999] + ["last"])) succeeds
   expect respondent.carry_over(from, choice_of(kind, options.map(text => "{text}."))) succeeds
-}
-
-// The last release that allowed a move saved this, after "yes" to a choice of "yes", "no" was
-// carried over to one of "no", "yes". Don't write it again to mend a test.
-const memory_with_move = `{"replies":[`
-  + `[{"fingerprint":"8da6a5772286eca7245c5fd88d89f2e818d640602029d18ab68df1900d4dcce3",`
-  + `"truth":{"choice":0}},{"direct":0}]],"carried":[`
-  + `[{"fingerprint":"a4916bb9be86e05cd1bd53a147e0014ef6a99e76ffb5c8291dcb1b1fb0831327",`
-  + `"truth":{"choice":0}},{"direct":0}]],`
-  + `"spending":{"reports":1,"counts":[["3.000",1]]},"limit":"5.000"}`
-
-test "a reply that was already carried over to a moved option stays there" {
-  moved = Question.single_choice("q", ["no", "yes"], 3)
-  var respondent = load(memory_with_move)
-  expect respondent.carry_over(yes_or_no("q", 3), moved) fails :moved_option
-  expect respondent.report(moved, :choice("no"), []).reply == :direct(0)
-  expect json.encode(respondent) == memory_with_move
 }
 
 test "a reply isn't carried over to a lower or a higher ratio" {

@@ -29,10 +29,24 @@ pub fn yes_or_no(name: Str, ratio: Ratio) -> Question {
   Question.single_choice(name, ["yes", "no"], ratio)
 }
 
+pub fn one_of_each_scheme() -> List<(Question, Answer)> {
+  [
+    (Question.single_choice("pet", ["cat", "dog"], 3), :choice("dog")),
+    (Question.single_choice("day", ["mo", "tu", "we", "th", "fr", "sa", "su"], 1.5), :choice("fr")),
+    (Question.multiple_choice("pets", ["cat", "dog"], 3), :choices(["cat"])),
+    (Question.multiple_choice("smoker", ["yes"], 3), :choices([])),
+    (Question.number("age", 18, 99, 3), :number(40)),
+  ]
+}
+
 pub fn with_limit(limit: Ratio) -> Respondent {
   var respondent = Respondent.new()
   respondent.set_limit(limit)
   respondent
+}
+
+pub fn say_yes(edit respondent: Respondent, name: Str, ratio: Ratio) -> Report {
+  respondent.report(yes_or_no(name, ratio), :choice("yes"), [0; 8])
 }
 
 // Loads a memory in the way that README.md gives.

@@ -3,18 +3,10 @@
 import deniable { Answer, Question, Report, Respondent, Tally }
 import json { Json }
 import random
+import ./earlier_releases { first_memory }
 import ./helpers {
-  coins_for, first_report, load, multiple_choice, saved_tally, single_choice, with_limit,
-}
-
-fn one_of_each_scheme() -> List<(Question, Answer)> {
-  [
-    (Question.single_choice("pet", ["cat", "dog"], 3), :choice("dog")),
-    (Question.single_choice("day", ["mo", "tu", "we", "th", "fr", "sa", "su"], 1.5), :choice("fr")),
-    (Question.multiple_choice("pets", ["cat", "dog"], 3), :choices(["cat"])),
-    (Question.multiple_choice("smoker", ["yes"], 3), :choices([])),
-    (Question.number("age", 18, 99, 3), :number(40)),
-  ]
+  coins_for, first_report, load, multiple_choice, one_of_each_scheme, saved_tally, single_choice,
+  with_limit,
 }
 
 test "questions, reports and tallies read back as they were written" (seed: u32) {
@@ -37,33 +29,6 @@ test "a device that restarts from its saved memory repeats its report" (seed: u3
     var after = load(json.encode(before))
     expect after.report(question, answer, coins_for(question, edit rng)) == report
   }
-}
-
-// The first release wrote these, for one person's answers to `one_of_each_scheme`. Don't write them
-// again to mend this test: a device that can't find its old report sends a second one.
-const first_respondent: [u8] = embed "first_release/respondent.json"
-const first_reports: [u8] = embed "first_release/reports.json"
-const first_tallies: [u8] = embed "first_release/tallies.json"
-
-test "what the first release saved and sent still means the same" {
-  var respondent = load(first_respondent)
-  reports = json.decode<List<Report>>(first_reports)
-  tallies = json.decode<List<Tally>>(first_tallies)
-  for at, (question, answer) in one_of_each_scheme() {
-    expect respondent.report(question, answer, []) == reports[at]
-
-    var tally = Tally.new(question)
-    tally.add(reports[at])
-    expect tally == tallies[at]
-  }
-}
-
-test "each of the first release's reports counts once at the ratio that's stated" {
-  var respondent = load(first_respondent)
-  expect respondent.set_limit(96) fails :older_reports_need_a_ratio
-  respondent.state_older_ratio(2)
-  respondent.set_limit(96)
-  expect respondent.left() == 3
 }
 
 test "a report holds only the fingerprint and the reply" {
@@ -183,9 +148,9 @@ test "the longest limit and spending survive a reader that holds numbers as floa
 data AppState is Json { respondent: Respondent }
 
 test "a memory reads the same by itself and inside an app's own state" {
-  first = json.decode<AppState>(concat([`{"respondent":`, first_respondent, "}"]))
+  first = json.decode<AppState>(concat([`{"respondent":`, first_memory, "}"]))
   alone = json.encode(first.respondent)
-  expect alone == json.encode(json.decode<Respondent>(first_respondent))
+  expect alone == json.encode(json.decode<Respondent>(first_memory))
   expect alone.contains(`"truth":{"level":"1252556696362994245"}`)
 
   inside = `{"respondent":` + alone + "}"
@@ -206,7 +171,7 @@ fn full_memory() -> Text {
 }
 
 test "a memory is refused if any bit of any name has changed" {
-  saved = each(copy full_memory().bytes, copy first_respondent)
+  saved = each(copy full_memory().bytes, copy first_memory)
   expect load(saved) succeeds
 
   for colon, byte in saved {
@@ -223,7 +188,7 @@ test "a memory is refused if any bit of any name has changed" {
 }
 
 test "a memory is refused if any object in it has one more name" {
-  saved = each(copy full_memory().bytes, copy first_respondent)
+  saved = each(copy full_memory().bytes, copy first_memory)
   member = each(`"extra":1`, `"extra":null`, `"extra":[]`)
   for at, byte in saved {
     if byte == '{' {

@@ -1,12 +1,8 @@
 // A person's overall privacy limit, seen as a user of the package sees it.
 
-import deniable { Answer, Question, Ratio, Report, Respondent }
+import deniable { Question, Ratio, Respondent }
 import json
-import ./helpers { load, reloaded, with_limit, yes_or_no }
-
-fn say_yes(edit respondent: Respondent, name: Str, ratio: Ratio) -> Report {
-  respondent.report(yes_or_no(name, ratio), :choice("yes"), [0; 8])
-}
+import ./helpers { load, reloaded, say_yes, with_limit, yes_or_no }
 
 test "new reports use up the limit, and remembered ones are still returned" {
   var respondent = with_limit(9)
@@ -118,69 +114,4 @@ test "a memory with a damaged name is refused, and isn't loaded without that par
 
   (good, bad) = each((`"limit"`, `"mimit"`), (`"carried"`, `"barried"`))
   expect load(saved.replace(good, bad)) fails json.Error { .. }
-}
-
-// The last release without limits saved this, after "yes" to A and an age of 40. Don't write it
-// again to mend a test.
-const older_memory = `{"replies":[`
-  + `[{"fingerprint":"4fe071688f9eea83dee2d1cdc2d2eb200ab240d3d4e5646ae7e53c19e64622f0",`
-  + `"truth":{"choice":0}},{"direct":0}],`
-  + `[{"fingerprint":"9f496b0a3bd9ae066b1eb9a0851b89ec318d854a40d8c655875c6b5d83ca1140",`
-  + `"truth":{"level":"1252556696362994245"}},{"rounding":false}]]}`
-
-test "an older memory takes a limit once a ratio is stated for its reports" {
-  var respondent = load(older_memory)
-  expect respondent.limit() is none and respondent.left() is none
-  expect respondent.report(yes_or_no("A", 3), :choice("yes"), []).reply == :direct(0)
-  expect respondent.report(Question.number("age", 18, 99, 3), :number(40), []).reply
-    == :rounding(is_high: false)
-  _ = say_yes(edit respondent, "B", 2)
-
-  respondent = reloaded(respondent)
-  expect respondent.set_limit(100) fails :older_reports_need_a_ratio
-  expect respondent.limit() is none
-
-  respondent.state_older_ratio(3)
-  if each(false, true) { respondent = reloaded(respondent) }
-  respondent.set_limit(100)
-  expect respondent.left() == 5.555
-  expect respondent.state_older_ratio(each(2, 3)) fails :every_cost_is_known
-  expect respondent.left() == 5.555
-}
-
-// The last release without carrying over saved this, after "yes" to A with a limit of 9.
-const memory_with_limit = `{"replies":[`
-  + `[{"fingerprint":"4fe071688f9eea83dee2d1cdc2d2eb200ab240d3d4e5646ae7e53c19e64622f0",`
-  + `"truth":{"choice":0}},{"direct":0}]],`
-  + `"spending":{"reports":1,"counts":[["3.000",1]]},"limit":"9.000"}`
-
-test "carrying over leaves alone all that the release before it reads" {
-  var respondent = load(memory_with_limit)
-  respondent.carry_over(yes_or_no("A", 3), yes_or_no("B", 3))
-  expect respondent.report(yes_or_no("B", 3), :choice("yes"), []).reply == :direct(0)
-  expect respondent.left() == 3
-
-  saved = json.encode(respondent)
-  expect saved.starts_with(memory_with_limit.cut_text(`"spending"`).0)
-  expect saved.ends_with(memory_with_limit.cut_text(`"spending"`).1 else panic("it has one"))
-}
-
-test "an older report that's carried over still counts once" {
-  var respondent = load(older_memory)
-  respondent.carry_over(yes_or_no("A", 3), yes_or_no("B", 3))
-  if each(false, true) { respondent = reloaded(respondent) }
-  expect respondent.report(yes_or_no("B", 3), :choice("yes"), []).reply == :direct(0)
-  expect respondent.set_limit(100) fails :older_reports_need_a_ratio
-
-  respondent.state_older_ratio(3)
-  respondent.set_limit(100)
-  expect respondent.left() == 11.111
-}
-
-test "a memory with no older reports takes a limit, and no ratio for them" {
-  var respondent = each(Respondent.new(), load(`{"replies":[]}`))
-  _ = say_yes(edit respondent, "A", 3)
-  expect respondent.state_older_ratio(2) fails :every_cost_is_known
-  respondent.set_limit(9)
-  expect respondent.left() == 3
 }
