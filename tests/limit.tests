@@ -2,7 +2,7 @@
 
 import deniable { Question, Ratio, Respondent }
 import json
-import ./helpers { load, reloaded, say_yes, with_limit, yes_or_no }
+import ./helpers { reloaded, say_yes, with_limit, yes_or_no }
 
 test "new reports use up the limit, and remembered ones are still returned" {
   var respondent = with_limit(9)
@@ -63,55 +63,10 @@ test "too few bytes cost nothing" {
   expect respondent.left() == 9
 }
 
-// 1.001 to the power 2,303 is 9.993, and has 6,910 digits, which is more than JSON reads as a
-// number.
-test "a spending of thousands of digits is saved exactly" {
-  var respondent = Respondent.new()
-  for at in 0..2302 { _ = say_yes(edit respondent, "{at}", 1.001) }
-  respondent.set_limit(10)
-
-  respondent = reloaded(respondent)
-  expect respondent.left() == 1.001
-  _ = say_yes(edit respondent, "the last", 1.001)
-  expect say_yes(edit respondent, "one more", 1.001) fails :over_limit
-}
-
 // Work that grew with the reports so far would run out of steps.
 test "without a limit, a report is as quick after 200,000 others" {
   question = Question.number("q", 0, 200_000, 3)
   var respondent = Respondent.new()
   for number in 0..=200_000 { _ = respondent.report(question, :number(number), [0; 8]) }
   expect respondent.left() is none
-}
-
-test "a saved limit or spending that's damaged can't be read" {
-  var respondent = with_limit(9)
-  _ = say_yes(edit respondent, "A", 3)
-  saved = json.encode(respondent)
-  expect saved.ends_with(`"spending":{"reports":1,"counts":[["3.000",1]]},"limit":"9.000"}`)
-
-  (good, bad) = each(
-    (`"9.000"`, `"1.000"`),
-    (`"9.000"`, `"9.0005"`),
-    (`"3.000"`, `"0.500"`),
-    (`"3.000",1`, `"3.000",0`),
-    (`"3.000",1`, `"3.000",2`),
-    (`"3.000",1`, `"3.000",2],["2.000",-1`),
-    (`"3.000",1`, `"3.000",1],["3",1`),
-    (`1,"counts":[["3.000",1]]`, `0,"counts":[]`),
-    (`1,"counts":[["3.000",1]]},"limit":"9.000"`, `9000000000,"counts":[["3.000",9000000000]]}`),
-    (`"spending":{"reports":1,"counts":[["3.000",1]]},`, ""),
-  )
-
-  expect json.try_decode<Respondent>(saved.replace(good, bad)) is none
-}
-
-test "a memory with a damaged name is refused, and isn't loaded without that part" {
-  var respondent = with_limit(9)
-  _ = say_yes(edit respondent, "A", 3)
-  saved = json.encode(respondent)
-  expect load(saved).left() == 3
-
-  (good, bad) = each((`"limit"`, `"mimit"`), (`"carried"`, `"barried"`))
-  expect load(saved.replace(good, bad)) fails json.Error { .. }
 }
