@@ -1,6 +1,6 @@
 import random
 import /tests/helpers { coins_for, first_report, multiple_choice, single_choice, tally_of }
-import ./mechanism { Ratio, Reply, Scheme }
+import ./mechanism { Reply, Scheme }
 import ./question { Answer }
 
 test "a tally counts what each report says of each option" {
@@ -116,27 +116,4 @@ test "a tally refuses what it couldn't count exactly" {
 
   expect tally.merge(tally_of(question, [:direct(1)])) fails :too_many_reports
   expect tally == full
-}
-
-// Each option is only heard of in 8 of these reports, so a real survey would need far more.
-test "a multiple choice with 50,000 options counts 400,000 reports quickly" {
-  replies = List.filled_by(400_000, at => Reply.spot_check(option: at % 50_000, is_yes: true))
-  expect tally_of(multiple_choice(50_000), replies).stand_in().counts.all(count => count.yes == 8)
-}
-
-// Work that grew with the options, and not with the replies, would run out of steps.
-test "counting takes time in proportion to what the reports say" {
-  options = each(2, 200, 100_000)
-  ratio: Ratio = each(1.001, 3, 100, 22_026, 50_000, 9_223_372_036_854_775.807)
-  (question, answer) = each(
-    (single_choice(options, ratio), Answer.choice("1")),
-    (multiple_choice(options, ratio), Answer.choices(["1"])),
-    (Question.number("q", 0, options, ratio), Answer.number(1)),
-  )
-
-  var rng = random.new(1), tally = Tally.new(question)
-  report = first_report(question, answer, coins_for(question, edit rng))
-  people = 200_000 / if report.reply is :unary(flags) { flags.size } else { 1 }
-  for _ in 0..people { tally.add(report) }
-  expect tally.reports == people
 }

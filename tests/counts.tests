@@ -1,10 +1,11 @@
-// Compares saved tallies with counts that are worked out from a plain list of their replies.
+// A tally holds exactly the counts of its reports, and is quick to count them.
 
-import deniable { Question, Reply, Report, Tally }
+import deniable { Answer, Question, Ratio, Reply, Report, Tally }
 import json
 import random
-import ./helpers { saved_tally, single_choice }
+import ./helpers { coins_for, first_report, multiple_choice, saved_tally, single_choice }
 
+// The slow model, which works out an option's yeses and noes from a plain list of the replies.
 fn count_of(replies: [Reply], option: Int) -> (Int, Int) {
   said = replies.filter_map(reply => match reply {
     :direct(named) => some(named == option)
@@ -66,29 +67,54 @@ test "a tally holds just the counts of its reports, through merges, saves and lo
   }
 }
 
-fn tally_of_sent(question: Question, named: [Size], times: Int) -> Tally {
+// Work that grew with the options, and not with the replies, would run out of steps.
+test "counting takes time in proportion to what the reports say" {
+  options = each(2, 200, 100_000)
+  ratio: Ratio = each(1.001, 3, 100, 22_026, 50_000, 9_223_372_036_854_775.807)
+  (question, answer) = each(
+    (single_choice(options, ratio), Answer.choice("1")),
+    (multiple_choice(options, ratio), Answer.choices(["1"])),
+    (Question.number("q", 0, options, ratio), Answer.number(1)),
+  )
+
+  var rng = random.new(1), tally = Tally.new(question)
+  report = first_report(question, answer, coins_for(question, edit rng))
+  people = 200_000 / if report.reply is :unary(flags) { flags.size } else { 1 }
+  for _ in 0..people { tally.add(report) }
+  expect tally.reports == people
+}
+
+// Each of the replies arrives as JSON that many times.
+fn tally_of_sent(question: Question, replies: [Reply], times: Int) -> Tally {
   var tally = Tally.new(question)
-  for option in named {
-    sent = json.encode(Report { fingerprint: question.fingerprint, reply: :direct(option) })
+  for reply in replies {
+    sent = json.encode(Report { fingerprint: question.fingerprint, reply })
     for _ in 0..times { tally.add(json.decode<Report>(sent)) }
   }
 
   tally
 }
 
-// Visiting every option for each report would run out of steps.
-test "3 million reports of a single choice with 41,000 options are counted quickly" {
-  question = single_choice(41_000, 22_026)
+// Visiting every option for each report would run out of steps here too.
+fn expect_counts(question: Question, replies: [Reply], times: Int, counts: [(Int, Int)]) {
+  whole = tally_of_sent(question, replies, times)
+  expect json.encode(whole) == saved_tally(question, replies.size * times, counts)
+
+  saved_half = json.encode(tally_of_sent(question, replies, times / 2))
+  var merged = json.decode<Tally>(saved_half)
+  merged.merge(json.decode<Tally>(saved_half))
+  expect merged == whole
+}
+
+test "a long choice's counts are exact after a great many reports, whole or merged" {
   named: [Size; 3] = [0, 1, 40_999]
-  whole = tally_of_sent(question, named, 1_000_000)
   counts = List.filled_by(41_000, option => {
     if named.has(option) { (1_000_000, 2_000_000) } else { (0, 3_000_000) }
   })
 
-  expect json.encode(whole) == saved_tally(question, 3_000_000, counts)
+  directs = named.map(option => Reply.direct(option))
+  expect_counts(single_choice(41_000, 22_026), directs, 1_000_000, counts)
 
-  saved_half = json.encode(tally_of_sent(question, named, 500_000))
-  var merged = json.decode<Tally>(saved_half)
-  merged.merge(json.decode<Tally>(saved_half))
-  expect merged == whole
+  spot_checks = List.filled_by(50_000, option => Reply.spot_check(option, is_yes: true))
+  expect_counts(multiple_choice(50_000), spot_checks, 8, List.filled(50_000, (8, 0)))
 }
