@@ -130,16 +130,6 @@ test "a move is found among 100,000 options, and rewording them is no move" {
   expect respondent.carry_over(from, choice_of(kind, options.map(text => "{text}."))) succeeds
 }
 
-test "a reply isn't carried over to a lower or a higher ratio" {
-  other = yes_or_no("Do you smoke?", each(2.999, 3.001))
-  var respondent = with_limit(9)
-  _ = respondent.report(typo(), :choice("yes"), [0; 8])
-
-  before = json.encode(respondent)
-  expect respondent.carry_over(typo(), other) fails :different_ratio
-  expect json.encode(respondent) == before
-}
-
 test "another ratio is refused whatever has been answered, and changes nothing" {
   ratio: Ratio = each(2, 2.999, 3.001)
   (from, answer, to) = each(
