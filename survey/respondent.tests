@@ -1,5 +1,6 @@
 import random
 import /tests/helpers { coins_for, first_report, multiple_choice, single_choice }
+import ./tally { Tally }
 
 type Pick = Int where 0 <= it < 3
 
@@ -46,6 +47,18 @@ test "only a new report needs random bytes" {
   expect respondent.report(question, :choice("1"), [0; 7]) fails :too_few_random_bytes(8)
   report = respondent.report(question, :choice("1"), [0; 8])
   expect respondent.report(question, :choice("1"), []) == report
+}
+
+// One call of `Random.bytes` gives at most 1,048,576.
+test "a single choice of 131,073 options is answered only with all of its 1,048,584 bytes" {
+  question = single_choice(131_073)
+  expect question.random_bytes_needed() == 1_048_584
+
+  var respondent = Respondent.new(), tally = Tally.new(question), rng = random.new(1)
+  coins = coins_for(question, edit rng)
+  too_few = coins[..1_048_576]
+  expect respondent.report(question, :choice("0"), too_few) fails :too_few_random_bytes(1_048_584)
+  expect tally.add(respondent.report(question, :choice("0"), coins)) succeeds
 }
 
 // Counts how often each reply comes up among many people who give the same answer.

@@ -108,6 +108,15 @@ test "a correction that moves an option is refused, and changes nothing" {
   expect json.encode(respondent) == before
 }
 
+test "an empty text can move like any other, and one with a space added is a new text" {
+  var respondent = Respondent.new()
+  (ends_empty, starts_empty) = (choice_of(:single, ["a", ""]), choice_of(:single, ["", "b"]))
+  expect respondent.carry_over(ends_empty, starts_empty) fails :moved_option
+
+  (plain, spaced) = (choice_of(:single, ["a", "b"]), choice_of(:single, ["c", "a "]))
+  expect respondent.carry_over(plain, spaced) succeeds
+}
+
 test "options that are reworded as well as moved are still matched by position" {
   after = Question.single_choice("q", ["No", "Yes"], 3)
   var respondent = with_limit(3)
@@ -184,6 +193,19 @@ test "a carried answer can be carried on" {
   respondent.carry_over(b, c)
   expect respondent.report(c, :choice("yes"), []).reply == first.reply
   expect respondent.left() == 1.666
+}
+
+test "answers can be carried there and back, and each is paid for once" {
+  (a, b) = (yes_or_no("A", 3), yes_or_no("B", 3))
+  var respondent = with_limit(9)
+  _ = respondent.report(a, :choice("yes"), names_first)
+  respondent.carry_over(a, b)
+  _ = respondent.report(b, :choice("no"), names_truth)
+  respondent.carry_over(b, a)
+
+  expect respondent.report(a, :choice("no"), []).reply == :direct(1)
+  expect respondent.report(b, :choice("yes"), []).reply == :direct(0)
+  expect respondent.left() == 1
 }
 
 test "an answer that comes later isn't carried over, in either direction" {

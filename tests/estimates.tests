@@ -4,7 +4,7 @@
 import deniable { Confidence, Estimate, Question, Ratio, Reply, Tally }
 import json
 import random
-import ./helpers { choice_of, saved_tally, tally_of }
+import ./helpers { choice_of, multiple_choice, saved_tally, tally_of }
 
 // What the replies said of one option, and the chance of a yes if that's false and if it's true.
 data Evidence { yeses: Int, trials: Int, if_false: F64, if_true: F64 }
@@ -148,4 +148,18 @@ test "a large tally's range is the usual number of standard errors" {
   margin = 2.0 * errors * (0.4 * 0.6 / F64(reports)).sqrt()
   expect mean.value.is_near(0.3, 1e-12)
   expect 0.999 < (mean.high - 0.3) / margin < 1.005 and 0.999 < (0.3 - mean.low) / margin < 1.005
+}
+
+test "500 made-up reports among 100,000 move a long multiple choice's share from 0 to a half" {
+  question = multiple_choice(100)
+  var tally = json.decode<Tally>(saved_tally(question, 100_000, List.filled(100, (250, 750))))
+  before = tally.shares()
+  expect before.all(share => share.estimate?.value == 0.0)
+
+  tally.merge(tally_of(question, List.filled(500, Reply.spot_check(option: 0, is_yes: true))))
+  after = tally.shares()
+  moved = after[0].estimate else panic("the first option has reports")
+  expect [moved.value, moved.low, moved.high].map(figure => figure.to_fixed(3))
+    == ["0.500", "0.448", "0.552"]
+  expect after[1..] == before[1..]
 }

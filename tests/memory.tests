@@ -4,7 +4,7 @@ import deniable { Question, Report, Respondent }
 import json { Json }
 import random
 import ./earlier_releases { first_memory }
-import ./helpers { coins_for, load, one_of_each_scheme, reloaded, say_yes, with_limit }
+import ./helpers { coins_for, load, one_of_each_scheme, reloaded, say_yes, with_limit, yes_or_no }
 
 test "a device that restarts from its saved memory repeats its report" (seed: u32) {
   var rng = random.new(seed)
@@ -14,6 +14,30 @@ test "a device that restarts from its saved memory repeats its report" (seed: u3
     var after = reloaded(before)
     expect after.report(question, answer, coins_for(question, edit rng)) == report
   }
+}
+
+test "a memory is saved as exactly this text" {
+  (typo, corrected) = (Question.number("aeg", 18, 99, 3), Question.number("age", 18, 99, 3))
+  var respondent = with_limit(10)
+  _ = respondent.report(typo, :number(40), [0; 8])
+  respondent.carry_over(typo, corrected)
+
+  expect respondent.left() == 3.333
+  expect json.encode(respondent)
+    == `{"replies":[`
+      + `[{"fingerprint":"2b5c9393fd35a664945fe5e94219242d4f0dd7bb41327b8338160e92578c5b46",`
+      + `"truth":{"level":"1252556696362994245"}},{"rounding":true}]],"carried":[`
+      + `[{"fingerprint":"9f496b0a3bd9ae066b1eb9a0851b89ec318d854a40d8c655875c6b5d83ca1140",`
+      + `"truth":{"level":"1252556696362994245"}},{"rounding":true}]],`
+      + `"spending":{"reports":1,"counts":[["3.000",1]]},"limit":"10.000"}`
+}
+
+test "two copies of a memory each spend the whole limit" {
+  saved = json.encode(with_limit(3))
+  var first = load(saved), second = load(saved)
+  expect first.report(yes_or_no("A", 3), :choice("yes"), [0; 8]).reply == :direct(0)
+  expect second.report(yes_or_no("A", 3), :choice("yes"), [64; 8]).reply == :direct(1)
+  expect first.left() == 1 and second.left() == 1
 }
 
 // 1.001 to the power 2,303 is 9.993, and has 6,910 digits, which is more than JSON reads as a
