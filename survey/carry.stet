@@ -56,25 +56,30 @@ pub fn Respondent.carry_over(edit self, from: Question, to: Question) fails Carr
   claim @spent() == (old self).spent() and @limit() == (old self).limit()
   claim @older_reports() == (old self).older_reports()
 
-  if mismatch(from, to) is some(reason) { fail reason }
+  if refusal(from, to) is some(reason) { fail reason }
 
-  // A reply that was made at another ratio could tell more than `to` declares, and would bias its
-  // tally.
-  if from.ratio != to.ratio { fail :different_ratio }
-
-  for asked, reply in @missing_copies(from, to) { @carried[asked] = reply }
+  var copies = Map<Asked, Reply>()
+  @find_copies(@replies, from, to, edit copies)
+  @find_copies(@carried, from, to, edit copies)
+  for asked, reply in copies { @carried[asked] = reply }
 }
 
-// Why an answer to one question can't stand for an answer to the other, if it can't.
-fn mismatch(from: Question, to: Question) -> CarryError? {
+// The first reason that a reply to one question can't stand for a reply to the other, if any.
+fn refusal(from: Question, to: Question) -> CarryError? {
   match (from.kind, to.kind) {
     (:single_choice(a), :single_choice(b)) | (:multiple_choice(a), :multiple_choice(b)) => {
       if a.size != b.size { return :different_option_count }
-      if has_moved_option(a, b) { :moved_option } else { none }
+      if has_moved_option(a, b) { return :moved_option }
     }
-    (:number(a), :number(b)) => if a == b { none } else { :different_bounds }
-    else => :different_kind
+    (:number(a), :number(b)) => if a != b { return :different_bounds }
+    else => return :different_kind
   }
+
+  // A reply that was made at another ratio could tell more than `to` declares, and would bias its
+  // tally.
+  if from.ratio != to.ratio { return :different_ratio }
+
+  none
 }
 
 fn has_moved_option(from: [Text], to: [Text]) -> Bool {
@@ -89,47 +94,39 @@ fn has_moved_option(from: [Text], to: [Text]) -> Bool {
   false
 }
 
-// The replies that `from` has and `to` lacks, under the keys that they'd have for `to`.
-fn Respondent.missing_copies(self, from: Question, to: Question) -> Map<Asked, Reply> {
-  claim every asked: Asked {
-    if asked.fingerprint == to.fingerprint and @lacks_copy(from, to, asked.truth) {
-      result.get(asked) == @recall(Asked { ..asked, fingerprint: from.fingerprint })
+// Adds to `copies` each reply to `from` in `source` that `to` lacks, under its key for `to`. If an
+// answer is found twice, the first reply stands, as it does in `recall`.
+fn Respondent.find_copies(
+  self,
+  source: Map<Asked, Reply>,
+  from: Question,
+  to: Question,
+  edit copies: Map<Asked, Reply>,
+) {
+  claim every key: Asked {
+    if key.fingerprint == to.fingerprint and @recall(key) is none and not (old copies).has(key) {
+      copies.get(key) == source.get(Asked { ..key, fingerprint: from.fingerprint })
     } else {
-      not result.has(asked)
+      copies.get(key) == (old copies).get(key)
     }
   }
 
-  truths = truths_in(@replies, from) + truths_in(@carried, from)
-  var copies = Map<Asked, Reply>()
-  for at, truth in truths {
+  for original, reply in source {
     invariant every key: Asked {
       if key.fingerprint == to.fingerprint
-          and @lacks_copy(from, to, key.truth)
-          and truths[..at].has(key.truth) {
-        copies.get(key) == @recall(Asked { ..key, fingerprint: from.fingerprint })
+          and @recall(key) is none
+          and not (old copies).has(key)
+          and not _rest.has(Asked { ..key, fingerprint: from.fingerprint }) {
+        copies.get(key) == source.get(Asked { ..key, fingerprint: from.fingerprint })
       } else {
-        not copies.has(key)
+        copies.get(key) == (old copies).get(key)
       }
     }
 
-    asked = Asked { fingerprint: to.fingerprint, truth }
-    if @recall(asked) is none
-        and @recall(Asked { fingerprint: from.fingerprint, truth }) is some(reply) {
-      copies[asked] = reply
-    }
+    if original.fingerprint != from.fingerprint { continue }
+    asked = Asked { fingerprint: to.fingerprint, truth: original.truth }
+    if @recall(asked) is none { _ = copies.get_or_insert(asked, reply) }
   }
-
-  copies
-}
-
-fn truths_in(replies: Map<Asked, Reply>, question: Question) -> List<Truth> {
-  claim every truth: Truth {
-    if replies.has(Asked { fingerprint: question.fingerprint, truth }) { result.has(truth) }
-  }
-
-  replies.filter_map((asked, _) => {
-    if asked.fingerprint == question.fingerprint { asked.truth } else { none }
-  })
 }
 
 spec fn Respondent.lacks_copy(self, from: Question, to: Question, truth: Truth) -> Bool {

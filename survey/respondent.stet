@@ -13,8 +13,8 @@ import ./spending { Allowance, Product, QuotedRatio, Spending }
 pub type Respondent {
   // The replies that were randomized here. Each one is a report that has a cost.
   replies: Map<Asked, Reply>,
-  // Free copies of those, under corrected questions. Among `replies`, they'd make an earlier
-  // release refuse the memory, or count them a second time.
+  // Free copies of those, under corrected questions. They're kept apart so that they aren't counted
+  // as reports, which would make them look like older ones whose cost isn't known.
   carried: Map<Asked, Reply> = Map(),
   // This leaves out any replies that were saved before spending was counted.
   spending: Spending = Spending.new(),
