@@ -37,14 +37,6 @@ pub fn Respondent.random_bytes_needed(questions: [Question]) -> Int fails FormTo
   Int.of(questions.sum(question => i128(question.random_bytes_needed()))) else fail FormTooLarge {}
 }
 
-// Whether a new report for each of these questions would keep to the limit. A form that doesn't fit
-// may still be answered, if some of its reports are remembered.
-pub fn Respondent.fits_limit(self, questions: [Question]) -> Bool {
-  claim result == @affords(questions.map(question => question.ratio))
-
-  @can_spend(questions.map(question => question.ratio))
-}
-
 // Returns the report for each answer, in order, or else fails and changes nothing.
 //
 // `random` has to be fresh, secret bytes, as many as `Respondent.random_bytes_needed` says. Each
