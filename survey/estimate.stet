@@ -101,6 +101,12 @@ spec fn is_stretched(share: F64, start: F64, end: F64, point: F64) -> Bool {
         <= 1e-12 * (start.abs() + end.abs() + 1.0))
 }
 
+// Any question's bounds are a `start` and an `end` that those claims cover.
+internal proof fn floats_keep_order(low: Int, high: Int) {
+  require -(1 << 63) <= low < high < 1 << 63
+  claim -1e19 <= F64(low) <= F64(high) <= 1e19
+}
+
 // `end - start` may be rounded, so adding it back to `start` could miss `end` on either side.
 fn point_between(start: F64, end: F64, share: F64) -> F64 {
   if share >= 1.0 { end } else { min(start + share * (end - start), end) }

@@ -1,8 +1,10 @@
 // The side that collects reports. A tally holds only whole numbers, so merging loses nothing.
 
+part saved_tally, tally_estimates
+
 import json { Json }
 import ./binomial { Confidence, z_score }
-import ./estimate { Count, Estimate, OptionEstimate, true_share }
+import ./estimate { Count, Estimate, OptionEstimate, floats_keep_order, true_share }
 import ./question { Question }
 import ./report { Report }
 
@@ -26,65 +28,6 @@ pub type Tally {
   claim if @question.scheme() is :spot_check { @draws.sum() == @reports }
 
 pub Tally is Equal
-pub Tally is Json { is_saved = true }
-
-// A tally as it's saved, with each option's noes written out. Its claims catch a damaged one when
-// it's read.
-type SavedTally { question: Question, reports: Int, counts: List<Count> }
-  claim @reports >= 0 and @counts.size == @question.mechanism().options
-  claim every count in @counts {
-    count.yes >= 0 and count.no >= 0 and count.yes + count.no <= @reports
-  }
-
-  claim if @question.scheme() is :direct { @counts.sum(count => count.yes) == @reports }
-  claim if @question.scheme() is :spot_check {
-    @counts.sum(count => count.yes + count.no) == @reports
-  } else {
-    every count in @counts { count.yes + count.no == @reports }
-  }
-
-pub SavedTally is Json
-
-pub Tally is StandIn {
-  fn stand_in(self) -> SavedTally {
-    claim @is_saved_as(result)
-
-    counts = List.filled_by(@yeses.size, option => @count(option))
-    SavedTally { question: @question, reports: @reports, counts }
-  }
-
-  fn from_stand_in(take saved: SavedTally) -> Tally? {
-    claim result is some(tally) and tally.is_saved_as(old saved)
-
-    yeses = saved.counts.map(count => count.yes)
-    draws = if saved.question.scheme() is :spot_check {
-      saved.counts.map(count => count.yes + count.no)
-    } else {
-      List<Int>()
-    }
-
-    Tally { question: saved.question, reports: saved.reports, yeses, draws }
-  }
-}
-
-// A saved form fits only one tally, so turning a tally into it and back gives an equal one.
-internal proof fn saved_counts_are_enough(a: Tally, b: Tally, saved: SavedTally) {
-  claim if a.is_saved_as(saved) and b.is_saved_as(saved) { a == b }
-}
-
-spec fn Tally.is_saved_as(self, saved: SavedTally) -> Bool {
-  saved.question == @question
-    and saved.reports == @reports
-    and saved.counts.size == @yeses.size
-    and every option, count in saved.counts { count == @count(option) }
-}
-
-fn Tally.count(self, option: Size) -> Count {
-  proved require option < @yeses.size
-
-  heard = if @question.scheme() is :spot_check { @draws[option] } else { @reports }
-  Count { yes: @yeses[option], no: heard - @yeses[option] }
-}
 
 pub type TallyError = different_settings | malformed_report | too_many_reports
 
@@ -96,13 +39,6 @@ pub TallyError is Shown {
       :too_many_reports => "the number of reports wouldn't fit in an Int"
     }
   }
-}
-
-// A choice has shares and totals, and a number has a mean and a sum.
-pub data WrongKind {}
-
-pub WrongKind is Shown {
-  fn text(self) -> Text { "this kind of question has no such estimate" }
 }
 
 pub fn Tally.new(take question: Question) -> Tally {
@@ -146,10 +82,6 @@ pub fn Tally.add(edit self, report: Report) fails TallyError {
   }
 }
 
-spec fn is_counted(before: Count, said: Bool?, after: Count) -> Bool {
-  after.yes == before.yes + Int(said == true) and after.no == before.no + Int(said == false)
-}
-
 // Counts all of another tally's reports. A tally that's refused changes nothing.
 pub fn Tally.merge(edit self, other: Tally) fails TallyError {
   claim if other.question != @question { fails TallyError.different_settings }
@@ -174,90 +106,13 @@ pub fn Tally.merge(edit self, other: Tally) fails TallyError {
   for option, edit drawn in @draws { drawn += other.draws[option] }
 }
 
-// Estimates the share of people, from 0 to 1, who chose each option. The confidence is for each
-// range by itself.
-pub fn Tally.shares(self, confidence: Confidence = 0.95) -> List<OptionEstimate> fails WrongKind {
-  claim fails == (@question.kind is :number(_))
-  claim if succeeds { @lists_each_option(result, confidence, 1.0) }
+fn Tally.count(self, option: Size) -> Count {
+  proved require option < @yeses.size
 
-  @option_estimates(confidence, 1.0)
+  heard = if @question.scheme() is :spot_check { @draws[option] } else { @reports }
+  Count { yes: @yeses[option], no: heard - @yeses[option] }
 }
 
-// Estimates how many people chose each option.
-pub fn Tally.totals(self, confidence: Confidence = 0.95) -> List<OptionEstimate> fails WrongKind {
-  claim fails == (@question.kind is :number(_))
-  claim if succeeds { @lists_each_option(result, confidence, F64(@reports)) }
-
-  @option_estimates(confidence, F64(@reports))
-}
-
-// Whether there's an entry for each option, in order, and each is made from that option's counts.
-spec fn Tally.lists_each_option(
-  self,
-  entries: [OptionEstimate],
-  confidence: Confidence,
-  people: F64,
-) -> Bool {
-  (@question.kind is :single_choice(options) | :multiple_choice(options))
-    and entries.size == options.size
-    and every at, entry in entries {
-      entry.option == options[at]
-        and identical(entry.estimate, @share_of(at, confidence).map(share => share.times(people)))
-    }
-}
-
-spec fn Tally.share_of(self, option: Int, confidence: Confidence) -> Estimate? {
-  if not (0 <= option < @yeses.size) { return none }
-  true_share(@count(option), @question.mechanism().yes_tickets(), z_score(confidence))
-}
-
-fn Tally.option_estimates(self, confidence: Confidence, scale: F64) -> List<OptionEstimate> {
-  options = match @question.kind {
-    :single_choice(listed) | :multiple_choice(listed) => listed
-    :number(_) => fail WrongKind {}
-  }
-
-  yes_tickets = @question.mechanism().yes_tickets()
-  z = z_score(confidence)
-  List.filled_by(options.size, at => OptionEstimate {
-    option: options[at],
-    estimate: true_share(@count(at), yes_tickets, z).map(share => share.times(scale)),
-  })
-}
-
-// Estimates the mean of people's numbers. Returns none if there are no reports.
-pub fn Tally.mean(self, confidence: Confidence = 0.95) -> Estimate? fails WrongKind {
-  claim succeeds == (@question.kind is :number(_))
-  claim if succeeds { (result is none) == (@reports == 0) }
-  claim if succeeds and @question.kind is :number(range) {
-    identical(
-      result,
-      @share_of(0, confidence).map(each => each.stretched(F64(range.low), F64(range.high))),
-    )
-  }
-
-  // A mean is never one that the question doesn't allow.
-  claim if succeeds and @question.kind is :number(range) and result is some(mean) {
-    F64(range.low) <= mean.value <= F64(range.high)
-  }
-
-  :number(bounds) = @question.kind else fail WrongKind {}
-  share = try true_share(@count(0), @question.mechanism().yes_tickets(), z_score(confidence))
-  proof floats_keep_order(bounds.low, bounds.high)
-  share.stretched(F64(bounds.low), F64(bounds.high))
-}
-
-// Estimates the sum of people's numbers. Returns none if there are no reports.
-pub fn Tally.sum(self, confidence: Confidence = 0.95) -> Estimate? fails WrongKind {
-  claim succeeds == (@question.kind is :number(_))
-  claim if succeeds {
-    identical(result, @mean(confidence).map(each => each.times(F64(@reports))))
-  }
-
-  @mean(confidence).map(mean => mean.times(F64(@reports)))
-}
-
-proof fn floats_keep_order(low: Int, high: Int) {
-  require -(1 << 63) <= low < high < 1 << 63
-  claim -1e19 <= F64(low) <= F64(high) <= 1e19
+spec fn is_counted(before: Count, said: Bool?, after: Count) -> Bool {
+  after.yes == before.yes + Int(said == true) and after.no == before.no + Int(said == false)
 }
