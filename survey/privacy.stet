@@ -4,7 +4,13 @@
 part of mechanism
 
 // Whether the ticket at this position is one that lets a true answer lead to the reply.
-internal spec fn Mechanism.allows(self, truth: Truth, reply: Reply, at: Int, ticket: Int) -> Bool {
+internal spec fn Mechanism.ticket_fits(
+  self,
+  truth: Truth,
+  reply: Reply,
+  at: Int,
+  ticket: Int,
+) -> Bool {
   yes = @yes_tickets()
   match (truth, reply) {
     (:choice(chosen), :direct(named)) => named
@@ -23,7 +29,7 @@ internal spec fn Mechanism.allows(self, truth: Truth, reply: Reply, at: Int, tic
 // Whether these tickets turn a true answer into the reply. `Mechanism.reply` claims that this is
 // true of what it returns, and of nothing else.
 internal spec fn Mechanism.gives(self, truth: Truth, tickets: [Int], reply: Reply) -> Bool {
-  @could_give(reply) and every at, ticket in tickets { @allows(truth, reply, at, ticket) }
+  @could_give(reply) and every at, ticket in tickets { @ticket_fits(truth, reply, at, ticket) }
 }
 
 // How many of all the possible draws give the reply.

@@ -32,9 +32,9 @@ internal spec fn Product.is_at_least_one(self) -> Bool { 0 < @denominator <= @nu
 
 internal spec fn Spending.total(self) -> Product { total_of(@counts.entry_list()) }
 
-type Count = MapEntry<QuotedRatio, Size>
+type RatioCount = MapEntry<QuotedRatio, Size>
 
-spec fn total_of(counts: [Count]) -> Product {
+spec fn total_of(counts: [RatioCount]) -> Product {
   claim result.is_at_least_one()
 
   last = counts.last() else return Product.one()
@@ -73,7 +73,7 @@ proof fn more_never_fits(spent: Product, ratios: [Ratio], done: Int, limit: Rati
   more_never_fits(spent, before, done, limit)
 }
 
-proof fn the_rest_never_fits(counts: [Count], done: Int, limit: Ratio) {
+proof fn the_rest_never_fits(counts: [RatioCount], done: Int, limit: Ratio) {
   require 0 <= done <= counts.size
   decreases counts.size
   claim if total_of(counts).is_within(limit) { total_of(counts[..done]).is_within(limit) }
@@ -93,7 +93,7 @@ proof fn room_shrinks(room: Room, limit: Ratio, spent: Product, ratio: Ratio, re
 }
 
 // Raising a count in the middle is the same as multiplying at the end.
-proof fn one_count_grows(before: [Count], after: [Count], at: Int, reports: Size) {
+proof fn one_count_grows(before: [RatioCount], after: [RatioCount], at: Int, reports: Size) {
   decreases before.size
 
   spec grew = 0 <= at < before.size
