@@ -30,14 +30,21 @@ README.md and SPEC.md give the rest.
   multiple choice may be answered with no options.
 - A number's bounds are both allowed as answers. Numbers are whole, so for fractions, ask in a
   smaller unit, such as cents.
-- Extra random bytes are ignored. In a form, a remembered report keeps its stretch of them, unused.
-- An answer that was carried over can be carried on, and the old question keeps its own replies.
-- A limit is a `Ratio`, so it's above 1. It can't be removed.
+- A new report is refused if there are too few random bytes, and ignores any extra. A form needs all
+  of its questions' bytes, unless every report is remembered, and each question has its own stretch
+  of them, in order, whether or not it uses it.
+- A form's `:not_allowed` holds the position, from 0, of the first answer that isn't allowed.
+- A carried answer is a remembered one, so it can be carried on. The old question keeps its replies.
+- A limit is a `Ratio`, so it's above 1. It may be set below the spending, but can't be removed.
+  Without one, `limit()` and `left()` are none.
 - `fits_limit` counts a repeated question each time. An empty list always fits, and so does any list
   when there's no limit.
+- Stating a ratio for older reports is refused when there are none. One that's been carried over
+  still counts once.
 - A question whose bounds or ratio have over 15 digits may not survive a reader of JSON that rounds
   long numbers. It then becomes a different question, whose reports are refused.
-- Asking a choice for its mean, or a number for its shares, fails.
+- An estimate is none until some report bears on it. Asking a choice for its mean, or a number for
+  its shares, fails.
 - Estimates are F64s, good to about 15 digits of the larger bound. A mean and its range can reach
   either bound, however far apart they are.
 - The confidence is for each range by itself, and not for all of a question's ranges together.
